@@ -1,0 +1,92 @@
+// The source's change log, which is two files in the source's folder.
+//
+// `log` is a run of frames, one for each batch: an 8-byte length, the batch, and the CRC-64 of
+// every length and batch so far. `head` is a sealed cursor that says where the committed frames
+// end. Replacing `head` is what commits a batch. So readers need no lock, whatever lies beyond the
+// head is an unfinished write, and a bad frame before it is damage.
+import bytes
+import crc
+import error
+import io
+import ./entries { Batch, Cursor, Entry }
+import ./seal
+
+pub type ChangeLog { folder: Path }
+
+pub fn create(folder: Path) {
+  io.make_folders(folder)
+  appender = io.open_appender("{folder}/log")
+  if appender.size > 0 { fail error.other("{folder} already has a change log") }
+  io.save("{folder}/head", seal.close(bytes.encode(Cursor {})))
+}
+
+pub fn open(folder: Path) -> ChangeLog {
+  if not io.exists("{folder}/head") { fail error.other("{folder} isn't a source") }
+  ChangeLog { folder }
+}
+
+// Where the committed entries end.
+pub fn ChangeLog.head(self) -> Cursor {
+  sealed = io.read("{@folder}/head")
+  contents = seal.open(sealed) else fail damaged("{@folder}/head")
+  bytes.try_decode<Cursor>(contents) else fail damaged("{@folder}/head")
+}
+
+// Commits the entries, and returns the cursor after them.
+pub fn ChangeLog.append(self, take entries: List<Entry>) -> Cursor {
+  count = entries.size
+  payload = bytes.encode(Batch { entries })
+  var frame = List<u8>()
+  frame.put_le64(u64(payload.size))
+  frame.extend(payload)
+
+  var appender = io.open_appender("{@folder}/log")
+  head = @head()
+  if not ends_a_frame(appender.file, head) { fail damaged("{@folder}/log") }
+  checksum = crc.crc64(head.checksum, frame)
+  frame.put_le64(checksum)
+  appender.cut_to(head.offset)
+  appender.add(frame)
+  appender.sync()
+
+  end = Cursor { position: head.position + count, offset: appender.size, checksum }
+  io.save("{@folder}/head", seal.close(bytes.encode(end)))
+  _ = take appender  // Other writers have to wait until the head is saved.
+  end
+}
+
+// Passes on each batch between two cursors, with the cursor that follows it.
+pub fn ChangeLog.each_batch<E>(self, from: Cursor, to: Cursor, visit: fn([Entry], Cursor) fails E) {
+  file = io.open("{@folder}/log")
+  var at = from
+  while at.offset < to.offset {
+    (batch, next) = read_frame(file, at, to.offset) else fail damaged("{@folder}/log")
+    visit(batch.entries, next)
+    at = next
+  }
+
+  if at != to { fail damaged("{@folder}/log") }
+}
+
+// Returns none unless there's a sound frame at the cursor that ends by `limit`.
+fn read_frame(file: io.File, at: Cursor, limit: Size) -> (Batch, Cursor)? {
+  header = try file.read_exact(at.offset, 8)
+  length = try Size.of(try header.le64(0))
+  if length > limit - at.offset - 16 { return none }
+
+  body = try file.read_exact(at.offset + 8, length + 8)
+  checksum = crc.crc64(crc.crc64(at.checksum, header), body[..length])
+  if body.le64(length) != checksum { return none }
+
+  batch = try bytes.try_decode<Batch>(body[..length])
+  position = at.position + batch.entries.size
+  (batch, Cursor { position, offset: at.offset + length + 16, checksum })
+}
+
+fn ends_a_frame(file: io.File, cursor: Cursor) -> Bool {
+  if cursor.offset < 8 { return cursor == Cursor {} }
+  trailer = file.read_exact(cursor.offset - 8, 8) else return false
+  trailer.le64(0) == cursor.checksum
+}
+
+fn damaged(path: Path) -> error.Error { error.other("{path} is damaged") }

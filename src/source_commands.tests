@@ -1,0 +1,55 @@
+import server/scenarios {
+  check_all_or_nothing, check_concurrent, read_file_bytes, remove_file, write_file,
+}
+import ./helpers { output_of, refusal_of, with_source }
+
+with scenarios
+
+test "the log lists each change in order" {
+  with_source(() => {
+    expect output_of("put live 7 'Pump, infusion' ICU ready") == "committed at position 1\n"
+    expect output_of("delete live 7") == "committed at position 2\n"
+    expect output_of("log live") == """
+      position,entry,key,name,location,status
+      1,put,7,"Pump, infusion",ICU,ready
+      2,delete,7,,,
+
+      """
+  })
+}
+
+test "a source is never made by accident, or made again over its log" {
+  with_source(() => {
+    expect refusal_of("put typo 1 a b c") == "weave: \"typo\" isn't a source\n"
+    _ = output_of("put live 1 a b c")
+    expect refusal_of("init live") == "weave: \"live\" already has a change log\n"
+    remove_file("live/head")
+    expect refusal_of("init live") == "weave: \"live\" already has a change log\n"
+  })
+}
+
+test "whatever fails, a change is committed whole or not at all" {
+  with_source(() => {
+    _ = output_of("put live 1 a b c")
+    check_all_or_nothing("put live 2 d e f", reads: ["log live"])
+  })
+}
+
+test "a write and another command at once act as if one ran after the other" {
+  with_source(() => {
+    check_concurrent("put live 1 a b c", each("delete live 1", "log live"), reads: ["log live"])
+  })
+}
+
+test "damage to any byte of the source is reported" (in_head: Bool, at: u16, is_cut: Bool) {
+  with_source(() => {
+    _ = output_of("put live 1 a b c")
+    _ = output_of("delete live 1")
+    path = if in_head { "live/head" } else { "live/log" }
+    var contents = read_file_bytes(path) else panic("a source has both files")
+    index = Int(at) % contents.size
+    if is_cut { contents.truncate(index) } else { contents[index] ^= 0x40 }
+    write_file(path, contents)
+    expect refusal_of("log live") == "weave: \"{path}\" is damaged\n"
+  })
+}
