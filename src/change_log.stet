@@ -9,6 +9,7 @@ import crc
 import error
 import io
 import ./entries { Batch, Cursor, Entry }
+import ./inventory { Inventory }
 import ./seal
 
 pub type ChangeLog { folder: Path }
@@ -66,6 +67,20 @@ pub fn ChangeLog.each_batch<E>(self, from: Cursor, to: Cursor, visit: fn([Entry]
   }
 
   if at != to { fail damaged("{@folder}/log") }
+}
+
+// The source's table as it was after that many entries.
+pub fn ChangeLog.inventory_at(self, position: Size) -> Inventory {
+  head = @head()
+  if position > head.position { fail error.other("the log ends at position {head.position}") }
+
+  var inventory = Inventory.new()
+  @each_batch(Cursor {}, head, (entries, end) => {
+    start = end.position - entries.size
+    if start < position { inventory.apply(entries.first_items(position - start)) }
+  })
+
+  inventory
 }
 
 // Returns none unless there's a sound frame at the cursor that ends by `limit`.

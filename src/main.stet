@@ -14,10 +14,19 @@ type Command =
   | put(source: cli.File, key: AssetKey, name: Text, location: Text, status: Text)
   // remove a row from the source
   | delete(source: cli.File, key: AssetKey)
+  // put every row of a CSV file, in one commit
+  | load(source: cli.File, file: cli.FileOrDash)
+  // print the source's rows as CSV
+  | dump(source: cli.File, DumpOptions)
   // print the source's change log
   | log(source: cli.File)
 
+data DumpOptions {
+  at: Size?,  // print them as they were at this log position
+}
+
 Command is cli.Cli
+DumpOptions is cli.Cli { at as "--at POSITION" }
 
 fn run(command: Command) {
   match command {
@@ -26,6 +35,8 @@ fn run(command: Command) {
       source_commands.commit(source.path(), [:put(key, Item { name, location, status })])
     }
     :delete(source, key) => source_commands.commit(source.path(), [:delete(key)])
+    :load(source, file) => source_commands.load(source.path(), file.path())
+    :dump(source, options) => source_commands.dump(source.path(), options.at)
     :log(source) => source_commands.print_log(source.path())
   }
 }

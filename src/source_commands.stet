@@ -1,12 +1,24 @@
 // The commands that change or show the source.
-import csv
+import error
 import io
 import ./change_log
 import ./entries { Cursor, Entry }
+import ./sheets
 
 pub fn commit(source: Path, take entries: List<Entry>) {
   end = change_log.open(source).append(entries)
   Console.print("committed at position {end.position}")
+}
+
+pub fn load(source: Path, file: Path?) {
+  text =
+    io.reader_or_stdin(file).read_all().into_text() else fail error.other("the rows aren't UTF-8")
+  commit(source, sheets.parse_puts(text))
+}
+
+pub fn dump(source: Path, position: Size?) {
+  log = change_log.open(source)
+  sheets.print_rows(log.inventory_at(position else log.head().position))
 }
 
 pub fn print_log(source: Path) {
@@ -22,12 +34,8 @@ pub fn print_log(source: Path) {
 }
 
 fn log_line(position: Int, entry: Entry) -> Text {
-  cells: List<Text> = match entry {
-    :put(key, item) => ["put", "{key}", item.name, item.location, item.status]
-    :delete(key) => ["delete", "{key}", "", "", ""]
-  }
-
-  var line = "{position},"
-  csv.add_exact_row(edit line, cells, ',', :lf)
-  line
+  sheets.line_of(match entry {
+    :put(key, item) => ["{position}", "put", "{key}", item.name, item.location, item.status]
+    :delete(key) => ["{position}", "delete", "{key}", "", "", ""]
+  })
 }

@@ -1,5 +1,5 @@
 import server/scenarios {
-  check_all_or_nothing, check_concurrent, read_file_bytes, remove_file, write_file,
+  check_all_or_nothing, check_concurrent, read_file_bytes, remove_file, run_command, write_file,
 }
 import ./helpers { output_of, refusal_of, with_source }
 
@@ -18,6 +18,36 @@ test "the log lists each change in order" {
   })
 }
 
+const header = "key,name,location,status\n"
+
+test "a dump shows the rows in key order, at any position" {
+  with_source(() => {
+    write_file("rows", header + "9,bed,ward,ready\n2,pump,ICU,ready\n9,bed,ward,broken\n")
+    expect output_of("load live rows") == "committed at position 3\n"
+    _ = output_of("delete live 2")
+    expect output_of("dump live --at 0") == header
+    expect output_of("dump live --at 2") == header + "2,pump,ICU,ready\n9,bed,ward,ready\n"
+    expect output_of("dump live") == header + "9,bed,ward,broken\n"
+    expect refusal_of("dump live --at 5") == "weave: the log ends at position 4\n"
+  })
+}
+
+test "odd text and the extreme keys come out as they went in" {
+  with_source(() => {
+    rows = header + "0,\"a \"\"b\"\",\nc\", Röntgen ,\n9223372036854775807,,,=1\n"
+    expect run_command("load live -", input: rows).exit_code == 0
+    expect output_of("dump live") == rows
+  })
+}
+
+test "a file with one bad row loads nothing" {
+  with_source(() => {
+    write_file("rows", header + "1,a,b,c\n" + each("-1,a,b,c", "x,a,b,c", "2,a", "2,\"a,b,c"))
+    expect refusal_of("load live rows").contains("line 3")
+    expect output_of("dump live") == header
+  })
+}
+
 test "a source is never made by accident, or made again over its log" {
   with_source(() => {
     expect refusal_of("put typo 1 a b c") == "weave: \"typo\" isn't a source\n"
@@ -31,7 +61,8 @@ test "a source is never made by accident, or made again over its log" {
 test "whatever fails, a change is committed whole or not at all" {
   with_source(() => {
     _ = output_of("put live 1 a b c")
-    check_all_or_nothing("put live 2 d e f", reads: ["log live"])
+    write_file("rows", header + "2,d,e,f\n3,g,h,i\n")
+    check_all_or_nothing(each("put live 2 d e f", "load live rows"), reads: ["log live"])
   })
 }
 
