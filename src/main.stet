@@ -2,6 +2,7 @@
 import cli
 import io
 import ./change_log
+import ./churn
 import ./entries { Item }
 import ./keys { AssetKey }
 import ./source_commands
@@ -16,6 +17,8 @@ type Command =
   | delete(source: cli.File, key: AssetKey)
   // put every row of a CSV file, in one commit
   | load(source: cli.File, file: cli.FileOrDash)
+  // keep the source busy with made-up changes
+  | churn(source: cli.File, churn.Options)
   // print the source's rows as CSV
   | dump(source: cli.File, DumpOptions)
   // print the source's change log
@@ -36,6 +39,7 @@ fn run(command: Command) {
     }
     :delete(source, key) => source_commands.commit(source.path(), [:delete(key)])
     :load(source, file) => source_commands.load(source.path(), file.path())
+    :churn(source, options) => churn.run(source.path(), options)
     :dump(source, options) => source_commands.dump(source.path(), options.at)
     :log(source) => source_commands.print_log(source.path())
   }
