@@ -1,3 +1,67 @@
-// Keys, which are the inventory's asset numbers.
+// Keys, which are the inventory's asset numbers, and ranges and sets of them.
 
 pub type AssetKey = Int where 0 <= it, "must be 0 or more"
+
+pub const highest_key: AssetKey = Int.max_value()
+
+// Both ends are included.
+pub data KeyRange { first: AssetKey, last: AssetKey } where first <= last
+
+pub const all_keys = KeyRange { first: 0, last: highest_key }
+
+pub fn KeyRange.has(self, key: AssetKey) -> Bool { @first <= key <= @last }
+
+KeyRange is Shown {
+  fn text(self) -> LogLine {
+    if @last == highest_key { "{@first}..end" } else { "{@first}..{@last}" }
+  }
+}
+
+// The ranges are in order, and don't overlap.
+pub type KeySet { pub readonly ranges: List<KeyRange> }
+
+pub fn KeySet.full() -> KeySet {
+  claim every key: AssetKey { result.has(key) }
+
+  KeySet { ranges: [all_keys] }
+}
+
+pub fn KeySet.has(self, key: AssetKey) -> Bool { @ranges.any(range => range.has(key)) }
+
+pub fn KeySet.is_empty(self) -> Bool {
+  claim result == every key: AssetKey { not @has(key) }
+
+  prove if @ranges.size > 0 { @has(@ranges[0].first) }
+
+  @ranges.is_empty()
+}
+
+pub fn KeySet.remove(edit self, gone: KeyRange) {
+  claim every key: AssetKey { @has(key) == ((old self).has(key) and not gone.has(key)) }
+
+  var kept = List<KeyRange>()
+  for at, range in @ranges {
+    invariant every key: AssetKey {
+      kept.any(part => part.has(key))
+        == (@ranges[..at].any(part => part.has(key)) and not gone.has(key))
+    }
+
+    if range.first < gone.first {
+      kept.push(KeyRange { first: range.first, last: min(range.last, gone.first - 1) })
+    }
+
+    if gone.last < range.last {
+      kept.push(KeyRange { first: max(range.first, gone.last + 1), last: range.last })
+    }
+  }
+
+  @ranges = kept
+}
+
+pub fn KeySet.add(edit self, added: KeyRange) {
+  claim every key: AssetKey { @has(key) == ((old self).has(key) or added.has(key)) }
+
+  @remove(added)
+  @ranges.push(added)
+  @ranges.sort_by(range => range.first)
+}
