@@ -1,17 +1,68 @@
 // A table of rows in key order. The source and the copy each have one.
 import sorted { SortedMap }
-import ./entries { Entry, Item }
-import ./keys { AssetKey }
+import ./chunks { Chunk }
+import ./entries { Entry, Item, row_after }
+import ./keys { AssetKey, KeyRange }
 
 pub type Inventory { pub readonly rows: SortedMap<AssetKey, Item> }
+  claim @rows.is_valid()
 
-pub fn Inventory.new() -> Inventory { Inventory { rows: SortedMap.new() } }
+pub fn Inventory.new() -> Inventory {
+  claim every key: AssetKey { result.rows.get(key) is none }
+
+  Inventory { rows: SortedMap.new() }
+}
 
 pub fn Inventory.apply(edit self, entries: [Entry]) {
-  for entry in entries {
+  claim every key: AssetKey {
+    @rows.get(key) == row_after((old @rows).get(key), key, entries)
+  }
+
+  spec before = @rows
+  for at, entry in entries {
+    invariant @rows.is_valid()
+    invariant every key: AssetKey {
+      @rows.get(key) == row_after(before.get(key), key, entries[..at])
+    }
+
     match entry {
       :put(key, item) => _ = @rows.put(key, item)
       :delete(key) => _ = @rows.remove(key)
+      :low_marker | :high_marker => {}
     }
   }
+}
+
+// Reads as much of the range, from its start, as holds no more than `max_rows`.
+pub fn Inventory.read_chunk(self, wanted: KeyRange, max_rows: Int) -> Chunk {
+  require max_rows >= 1
+  claim result.range.first == wanted.first
+  claim every key: AssetKey {
+    if result.range.has(key) { result.rows.get(key) == @rows.get(key) }
+  }
+
+  left_out = @rows.iter().at_least(wanted.first).at_most(wanted.last).get(max_rows)
+  last = if left_out is some(row) { row.key - 1 } else { wanted.last }
+  @read_range(KeyRange { first: wanted.first, last })
+}
+
+fn Inventory.read_range(self, range: KeyRange) -> Chunk {
+  claim result.range == range
+  claim every key: AssetKey {
+    if range.has(key) { identical(result.rows.get(key), @rows.get(key)) }
+  }
+
+  var rows = Map<AssetKey, Item>()
+  for row in @rows.iter().at_least(range.first).at_most(range.last) {
+    invariant every left in _rest.entries() { identical(@rows.get(left.key), some(left.value)) }
+    invariant every key: AssetKey {
+      if range.has(key) {
+        identical(rows.get(key), @rows.get(key)) or _rest.entries().any(left => left.key == key)
+      }
+    }
+
+    rows[row.key] = row.value
+  }
+
+  Chunk { range, rows }
 }

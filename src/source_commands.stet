@@ -37,5 +37,7 @@ fn log_line(position: Int, entry: Entry) -> Text {
   sheets.line_of(match entry {
     :put(key, item) => ["{position}", "put", "{key}", item.name, item.location, item.status]
     :delete(key) => ["{position}", "delete", "{key}", "", "", ""]
+    :low_marker => ["{position}", "low", "", "", "", ""]
+    :high_marker => ["{position}", "high", "", "", "", ""]
   })
 }

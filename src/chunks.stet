@@ -1,0 +1,38 @@
+// A chunk is one read of a key range. Weaving turns it from a read that was made at some unknown
+// time between two markers into the range's exact rows at the second marker.
+import ./entries { Entry, Item, row_after }
+import ./keys { AssetKey, KeyRange }
+
+// A key in the range that has no row here had none in the source.
+pub data Chunk { range: KeyRange, rows: Map<AssetKey, Item> }
+
+// `window` is the part of the log between the chunk's markers. Each row that it changes gives way
+// to its logged version.
+pub fn Chunk.weave(edit self, window: [Entry]) {
+  claim @range == old @range
+  claim every key: AssetKey {
+    if @range.has(key) {
+      @rows.get(key) == row_after((old @rows).get(key), key, window)
+    }
+  }
+
+  spec as_read = @rows
+  for at, entry in window {
+    invariant every key: AssetKey {
+      if @range.has(key) {
+        @rows.get(key) == row_after(as_read.get(key), key, window[..at])
+      }
+    }
+
+    match entry {
+      :put(key, item) => if @range.has(key) { @rows[key] = item }
+      :delete(key) => _ = @rows.swap_remove(key)
+      :low_marker | :high_marker => {}
+    }
+  }
+}
+
+// How many of the range's keys the window changes.
+pub fn count_collisions(range: KeyRange, window: [Entry]) -> Size {
+  Set.of(window.filter_map(entry => entry.key()).filter(key => range.has(key))).size
+}
