@@ -25,6 +25,33 @@ pub spec fn row_after(before: Item?, key: AssetKey, entries: [Entry]) -> Item? {
   }
 }
 
+// The row that the source had for a key, when its log was `position` entries long.
+pub spec fn source_row(log: [Entry], position: Int, key: AssetKey) -> Item? {
+  if 0 <= position <= log.size { row_after(none, key, log[..position]) } else { none }
+}
+
+// This is why weaving works. A row from any moment between `low` and `high` is brought to `high` by
+// replaying all the entries between them, even though it has already seen some of those.
+pub proof fn replay_catches_up(log: [Entry], low: Int, moment: Int, high: Int, key: AssetKey) {
+  require 0 <= low <= moment <= high <= log.size
+  claim row_after(source_row(log, moment, key), key, log[low..high]) == source_row(log, high, key)
+  decreases high
+
+  if high > moment {
+    replay_catches_up(log, low, moment, high - 1, key)
+  } else {
+    replay_changes_nothing(log, low, high, key)
+  }
+}
+
+proof fn replay_changes_nothing(log: [Entry], low: Int, high: Int, key: AssetKey) {
+  require 0 <= low <= high <= log.size
+  claim row_after(source_row(log, high, key), key, log[low..high]) == source_row(log, high, key)
+  decreases high
+
+  if high > low { replay_changes_nothing(log, low, high - 1, key) }
+}
+
 // Entries that are committed together, or not at all.
 pub data Batch { entries: List<Entry> }
 pub Batch is Bytes { is_saved = true }
@@ -37,3 +64,10 @@ pub data Cursor {
 }
 
 pub Cursor is Bytes { is_saved = true }
+
+// All the entries between two cursors.
+pub data Span { from: Cursor, to: Cursor, entries: List<Entry> }
+
+pub spec fn Span.is_part_of(self, log: [Entry]) -> Bool {
+  @from.position <= @to.position <= log.size and @entries == log[@from.position..@to.position]
+}

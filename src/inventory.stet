@@ -33,6 +33,49 @@ pub fn Inventory.apply(edit self, entries: [Entry]) {
   }
 }
 
+// Afterward, the chunk's range has the chunk's rows and no others.
+pub fn Inventory.replace(edit self, chunk: Chunk) {
+  claim every key: AssetKey {
+    @rows.get(key) == if chunk.range.has(key) { chunk.rows.get(key) } else { (old @rows).get(key) }
+  }
+
+  spec before = @rows
+  @clear(chunk.range)
+  for key, item in chunk.rows {
+    invariant @rows.is_valid()
+    invariant every other: AssetKey {
+      @rows.get(other)
+        == if not chunk.range.has(other) {
+          before.get(other)
+        } else if _rest.has(other) {
+          none
+        } else {
+          chunk.rows.get(other)
+        }
+    }
+
+    if chunk.range.has(key) { _ = @rows.put(key, item) }
+  }
+}
+
+fn Inventory.clear(edit self, range: KeyRange) {
+  claim every key: AssetKey {
+    identical(@rows.get(key), if range.has(key) { none } else { (old @rows).get(key) })
+  }
+
+  spec before = @rows
+  @rows.remove_range(range.first, range.last)  // This leaves the last key.
+  prove every row in @rows.entries() {
+    not (range.first <= row.key < range.last) and identical(before.get(row.key), some(row.value))
+  }
+
+  prove every row in before.entries() {
+    range.first <= row.key < range.last or identical(@rows.get(row.key), some(row.value))
+  }
+
+  _ = @rows.remove(range.last)
+}
+
 // Reads as much of the range, from its start, as holds no more than `max_rows`.
 pub fn Inventory.read_chunk(self, wanted: KeyRange, max_rows: Int) -> Chunk {
   require max_rows >= 1

@@ -1,0 +1,83 @@
+// What a copy's segments add up to.
+import ./entries { Cursor, Entry, replay_catches_up, row_after, source_row }
+import ./inventory { Inventory }
+import ./keys { AssetKey, KeySet }
+import ./segments { Segment }
+
+pub type Replica {
+  pub readonly cursor: Cursor,        // How much of the log has been applied.
+  pub readonly inventory: Inventory,  // Only its rows outside `pending` mean anything.
+  pub readonly pending: KeySet,       // The keys that no chunk covers.
+}
+
+// Each covered key has the row that the source had at the replica's position, or none if it had
+// none.
+pub spec fn Replica.agrees_with(self, log: [Entry]) -> Bool {
+  every key: AssetKey {
+    if not @pending.has(key) {
+      @inventory.rows.get(key) == source_row(log, @cursor.position, key)
+    }
+  }
+}
+
+pub fn Replica.new() -> Replica {
+  claim every key: AssetKey { result.pending.has(key) }
+  claim every log: List<Entry> { result.agrees_with(log) }
+
+  Replica { cursor: Cursor {}, inventory: Inventory.new(), pending: KeySet.full() }
+}
+
+pub fn Replica.is_ready(self) -> Bool {
+  claim result == every key: AssetKey { not @pending.has(key) }
+  claim every log: List<Entry> {
+    if result and @agrees_with(log) {
+      every key: AssetKey {
+        @inventory.rows.get(key) == source_row(log, @cursor.position, key)
+      }
+    }
+  }
+
+  @pending.is_empty()
+}
+
+pub fn Replica.apply(edit self, segment: Segment) {
+  claim @cursor == segment.span.to
+  claim every log: List<Entry> {
+    if (old self).agrees_with(log) and segment.is_true_to(log) { @agrees_with(log) }
+  }
+
+  // Only a chunk covers a key, and it stays covered while the segments follow on.
+  claim every key: AssetKey {
+    @pending.has(key) == match segment.news {
+      :copied(chunk) if chunk.range.has(key) => false
+      else => (old @pending).has(key) or segment.span.from != old @cursor
+    }
+  }
+
+  spec span = segment.span
+  prove every log: List<Entry> {
+    every key: AssetKey {
+      if span.is_part_of(log) {
+        row_after(source_row(log, span.from.position, key), key, span.entries)
+          == source_row(log, span.to.position, key)
+      }
+    }
+  } by {
+    if span.is_part_of(log) {
+      replay_catches_up(log, span.from.position, span.from.position, span.to.position, key)
+    }
+  }
+
+  // A part of the log that was skipped could have changed any row.
+  if segment.span.from != @cursor { self = Replica.new() }
+
+  @inventory.apply(segment.span.entries)
+  @cursor = segment.span.to
+  match segment.news {
+    :nothing => {}
+    :copied(chunk) => {
+      @inventory.replace(chunk)
+      @pending.remove(chunk.range)
+    }
+  }
+}
