@@ -8,7 +8,7 @@ import bytes
 import crc
 import error
 import io
-import ./entries { Batch, Cursor, Entry }
+import ./entries { Batch, Cursor, Entry, Span }
 import ./inventory { Inventory }
 import ./seal
 
@@ -31,6 +31,19 @@ pub fn ChangeLog.head(self) -> Cursor {
   sealed = io.read("{@folder}/head")
   contents = seal.open(sealed) else fail damaged("{@folder}/head")
   bytes.try_decode<Cursor>(contents) else fail damaged("{@folder}/head")
+}
+
+// A head can be seen just before it's durable, and a copy mustn't get ahead of what the source
+// would have after a power cut.
+pub fn ChangeLog.durable_head(self) -> Cursor {
+  head = @head()
+  io.sync(@folder)
+  head
+}
+
+// False for a cursor from another source, or from before this one was restored from a backup.
+pub fn ChangeLog.has_cursor(self, cursor: Cursor) -> Bool {
+  cursor.offset <= @head().offset and ends_a_frame(io.open("{@folder}/log"), cursor)
 }
 
 // Commits the entries, and returns the cursor after them.
@@ -67,6 +80,12 @@ pub fn ChangeLog.each_batch<E>(self, from: Cursor, to: Cursor, visit: fn([Entry]
   }
 
   if at != to { fail damaged("{@folder}/log") }
+}
+
+pub fn ChangeLog.read_span(self, from: Cursor, to: Cursor) -> Span {
+  var entries = List<Entry>()
+  @each_batch(from, to, (batch, _) => entries.extend(batch))
+  Span { from, to, entries }
 }
 
 // The source's table as it was after that many entries.

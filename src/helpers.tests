@@ -23,3 +23,20 @@ pub fn refusal_of(command: Str) -> Text {
   expect outcome.exit_code == 1
   outcome.stderr
 }
+
+// Runs a scene whose source has six rows, with the keys 10, 20 and so on, at position 6.
+pub fn with_six_rows(scene: fn()) {
+  with_source(() => {
+    rows = [10, 20, 30, 40, 50, 60].map(key => "{key},pump,ICU,ready\n").join("")
+    expect run_command("load live -", input: "key,name,location,status\n{rows}").exit_code == 0
+    scene()
+  })
+}
+
+// Expects a copy to be ready, and to equal the source at the position that it states.
+pub fn expect_exact_copy(folder: Str = "copy") {
+  exported = run_command("export {folder}")
+  expect exported.exit_code == 0
+  stated = exported.stderr.strip_prefix("ready at position ") else panic("it states no position")
+  expect exported.stdout == output_of("dump live --at {stated.cut(',').0}")
+}

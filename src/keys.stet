@@ -1,4 +1,5 @@
 // Keys, which are the inventory's asset numbers, and ranges and sets of them.
+import bytes { Bytes }
 
 pub type AssetKey = Int where 0 <= it, "must be 0 or more"
 
@@ -10,6 +11,8 @@ pub data KeyRange { first: AssetKey, last: AssetKey } where first <= last
 pub const all_keys = KeyRange { first: 0, last: highest_key }
 
 pub fn KeyRange.has(self, key: AssetKey) -> Bool { @first <= key <= @last }
+
+pub KeyRange is Bytes
 
 KeyRange is Shown {
   fn text(self) -> LogLine {

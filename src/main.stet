@@ -1,13 +1,15 @@
 // The command line.
 import cli
 import io
+import ./capture
 import ./change_log
 import ./churn
+import ./copy_commands
 import ./entries { Item }
 import ./keys { AssetKey }
 import ./source_commands
 
-// Copies an equipment inventory while it goes on changing. SOURCE and COPY are folders.
+// Copies an equipment inventory while it goes on changing.
 type Command =
   // make an empty source
   | init(source: cli.File)
@@ -23,6 +25,12 @@ type Command =
   | dump(source: cli.File, DumpOptions)
   // print the source's change log
   | log(source: cli.File)
+  // start a copy, resume it, or bring it up to date
+  | capture(source: cli.File, copy_folder: cli.File, capture.Options)
+  // say whether a copy is ready, and at what log position
+  | status(copy_folder: cli.File)
+  // print a ready copy's rows as CSV, and its position on standard error
+  | export(copy_folder: cli.File)
 
 data DumpOptions {
   at: Size?,  // print them as they were at this log position
@@ -42,6 +50,10 @@ fn run(command: Command) {
     :churn(source, options) => churn.run(source.path(), options)
     :dump(source, options) => source_commands.dump(source.path(), options.at)
     :log(source) => source_commands.print_log(source.path())
+    :capture(source, folder, options) =>
+      copy_commands.run_capture(source.path(), folder.path(), options)
+    :status(folder) => copy_commands.print_status(folder.path())
+    :export(folder) => copy_commands.export_rows(folder.path())
   }
 }
 

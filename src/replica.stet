@@ -27,6 +27,9 @@ pub fn Replica.new() -> Replica {
   Replica { cursor: Cursor {}, inventory: Inventory.new(), pending: KeySet.full() }
 }
 
+// Every segment ends at or after a marker, so only a copy with none is at position 0.
+pub fn Replica.has_begun(self) -> Bool { @cursor.position > 0 }
+
 pub fn Replica.is_ready(self) -> Bool {
   claim result == every key: AssetKey { not @pending.has(key) }
   claim every log: List<Entry> {

@@ -41,6 +41,6 @@ pub fn woven(take span: Span, low: Size, take chunk: Chunk) -> Segment {
     if span.is_part_of(log) { replay_catches_up(log, low, moment, span.to.position, key) }
   }
 
-  chunk.weave(span.entries[low - span.from.position..])
+  chunk.weave(span.entries_after(low))
   Segment { span, news: :copied(chunk) }
 }

@@ -1,0 +1,83 @@
+// The engine, which weaves chunks of the source's table into its log, and seals the result.
+import cli
+import error
+import tasks
+import ./change_log { ChangeLog }
+import ./chunks
+import ./entries { Entry, Span }
+import ./keys { KeyRange }
+import ./live_table { LiveTable }
+import ./segment_files { SegmentFiles }
+import ./segments { Segment }
+
+type Rows = Int where 1 <= it, "must be 1 or more"
+
+pub data Options {
+  max_chunk: Rows = 16_384,  // the most rows to read at once
+  chunks: Size?,             // stop after this many chunks
+  row_time: Duration = 0s,   // act as if the source took this long to read each row
+}
+
+pub Options is cli.Cli
+
+// A long backlog is sealed in pieces of about this size, so that it's never all in memory.
+const backlog_piece_bytes = 4 << 20
+
+pub type Engine {
+  log: ChangeLog,
+  table: LiveTable,
+  pub readonly files: SegmentFiles,
+  options: Options,
+}
+
+pub fn Engine.new(take log: ChangeLog, take files: SegmentFiles, options: Options) -> Engine {
+  Engine { log, table: LiveTable.new(), files, options }
+}
+
+// Brings the copy up to date with the log, and then copies each range that isn't covered.
+pub fn Engine.capture(edit self) {
+  turn = @files.take_turn()
+  @follow_log()
+
+  var count = 0
+  while @files.replica.pending.ranges.first() is some(wanted) and count != @options.chunks {
+    @copy_chunk(wanted)
+    count += 1
+  }
+
+  _ = take turn
+}
+
+fn Engine.follow_log(edit self) {
+  var from = @files.replica.cursor, entries = List<Entry>()
+  if not @files.replica.has_begun() { return }
+  if not @log.has_cursor(from) {
+    fail error.other("the source's log doesn't continue this copy, so start a new copy")
+  }
+
+  head = @log.durable_head()
+  @log.each_batch(copy from, head, (batch, to) => {
+    entries.extend(batch)
+    if to == head or to.offset - from.offset >= backlog_piece_bytes {
+      span = Span { from, to, entries: replace(edit entries, []) }
+      @files.append(Segment { span, news: :nothing })
+      from = to
+    }
+  })
+}
+
+fn Engine.copy_chunk(edit self, wanted: KeyRange) {
+  @table.refresh(@log)  // This keeps a long replay out of the time between the markers.
+
+  low = @log.append([:low_marker])
+  chunk = @table.read_chunk(@log, wanted, @options.max_chunk)
+  if @options.row_time > 0s { _ = tasks.sleep(@options.row_time * chunk.rows.size) }
+  high = @log.append([:high_marker])
+
+  // A new copy needs none of the log before its first marker.
+  span = @log.read_span(if @files.replica.has_begun() { @files.replica.cursor } else { low }, high)
+  (range, rows_read) = (chunk.range, chunk.rows.size)
+  collisions = chunks.count_collisions(range, span.entries_after(low.position))
+  @files.append(segments.woven(span, low.position, chunk))
+  Console.print("chunk {range}: {rows_read} read, {collisions} collided")
+}

@@ -1,0 +1,64 @@
+import server/scenarios { run_command, start_command, wait }
+import ./helpers { expect_exact_copy, output_of, refusal_of, with_six_rows, with_source }
+
+with scenarios
+
+test "an empty source makes an empty copy" {
+  with_source(() => {
+    expect output_of("capture live copy")
+      == "chunk 0..end: 0 read, 0 collided\nready at position 2, with 0 rows\n"
+    expect output_of("log live")
+      == "position,entry,key,name,location,status\n1,low,,,,\n2,high,,,,\n"
+    expect_exact_copy()
+  })
+}
+
+test "a copy isn't ready until its last chunk, and follows the log in between" {
+  with_six_rows(() => {
+    _ = output_of("capture live copy --max-chunk 2 --chunks 2")
+    expect output_of("status copy") == "not ready at position 10, with keys 50..end to copy\n"
+    expect refusal_of("export copy") == "weave: the copy isn't ready\n"
+
+    for change in ["delete live 10", "put live 5 bed ward new", "delete live 60"] {
+      _ = output_of(change)
+    }
+
+    expect output_of("capture live copy")
+      == "chunk 50..end: 1 read, 0 collided\nready at position 15, with 5 rows\n"
+    expect_exact_copy()
+
+    _ = output_of("delete live 20")
+    expect output_of("capture live copy") == "ready at position 16, with 4 rows\n"
+    expect_exact_copy()
+  })
+}
+
+test "the source takes writes between the markers, and they win over the rows that were read" {
+  with_six_rows(() => {
+    capture = start_command("capture live copy --row-time 1m")
+    wait(1s)
+    for change in ["put live 10 pump ICU broken", "delete live 20", "put live 25 bed ward new"] {
+      _ = output_of(change)
+    }
+
+    expect capture.wait_for_exit(10m) == 0
+    expect capture.stdout()
+      == "chunk 0..end: 6 read, 3 collided\nready at position 11, with 6 rows\n"
+    expect run_command("export copy").stdout.lines()[1..4]
+      == ["10,pump,ICU,broken", "25,bed,ward,new", "30,pump,ICU,ready"]
+    expect_exact_copy()
+  })
+}
+
+test "a copy refuses a source with another history, whether shorter or longer" {
+  with_six_rows(() => {
+    _ = output_of("capture live copy")
+    _ = output_of("init other")
+    _ = output_of("churn other --commits 1 --batch {each(1, 50)}")
+    expect refusal_of("capture other copy")
+      == "weave: the source's log doesn't continue this copy, so start a new copy\n"
+    expect refusal_of("capture copy live") == "weave: \"copy\" isn't a source\n"
+    expect refusal_of("status live") == "weave: \"live\" isn't a copy\n"
+    expect_exact_copy()
+  })
+}

@@ -1,0 +1,24 @@
+// The built-in source's live table, which is its change log replayed in memory.
+import ./change_log { ChangeLog }
+import ./chunks { Chunk }
+import ./entries { Cursor }
+import ./inventory { Inventory }
+import ./keys { KeyRange }
+
+pub type LiveTable { inventory: Inventory = Inventory.new(), applied: Cursor = Cursor {} }
+
+pub fn LiveTable.new() -> LiveTable { LiveTable {} }
+
+pub fn LiveTable.refresh(edit self, log: ChangeLog) {
+  log.each_batch(copy @applied, log.head(), (entries, end) => {
+    @inventory.apply(entries)
+    @applied = end
+  })
+}
+
+// Like a query of a real database, this sees all that was committed before the call, holds up no
+// writer, and doesn't say what log position it saw.
+pub fn LiveTable.read_chunk(edit self, log: ChangeLog, wanted: KeyRange, max_rows: Int) -> Chunk {
+  @refresh(log)
+  @inventory.read_chunk(wanted, max_rows)
+}

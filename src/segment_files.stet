@@ -1,0 +1,55 @@
+// A copy on disk, which is a numbered file for each segment. There's no other state, so sealing a
+// segment is also what saves a run's progress.
+import bytes
+import error
+import io
+import ./replica { Replica }
+import ./seal
+import ./segments { Segment }
+
+pub type SegmentFiles {
+  folder: Path,
+  pub readonly last_number: Size = 0,
+  pub readonly replica: Replica = Replica.new(),
+}
+
+// Does nothing to a copy that exists.
+pub fn create(copy_folder: Path) { io.make_folders("{copy_folder}/segments") }
+
+// This needs no lock, since a segment appears whole, and then never changes.
+pub fn open(copy_folder: Path) -> SegmentFiles {
+  folder: Path = "{copy_folder}/segments"
+  if not io.exists(folder) { fail error.other("{copy_folder} isn't a copy") }
+
+  var files = SegmentFiles { folder }
+  files.read_new_segments()
+  files
+}
+
+// Keeps other writers out until the result is dropped, and reads what they have sealed.
+pub fn SegmentFiles.take_turn(edit self) -> io.Lock {
+  lock = io.lock("{@folder}/")
+  @read_new_segments()
+  io.sync(@folder)  // A run that was killed may have left its last segment's name unsynced.
+  lock
+}
+
+// Call this during a turn.
+pub fn SegmentFiles.append(edit self, segment: Segment) {
+  io.save_new(@path_of(@last_number + 1), seal.close(bytes.encode(segment)))
+  @last_number += 1
+  @replica.apply(segment)
+}
+
+fn SegmentFiles.read_new_segments(edit self) {
+  loop {
+    path = @path_of(@last_number + 1)
+    sealed = io.read(path) catch io.Error { reason: :missing, .. } { return }
+    @replica.apply(unseal(sealed) else fail error.other("{path} is damaged"))
+    @last_number += 1
+  }
+}
+
+fn unseal(sealed: [u8]) -> Segment? { bytes.try_decode<Segment>(try seal.open(sealed)) }
+
+fn SegmentFiles.path_of(self, number: Size) -> Path { "{@folder}/{number.zero_pad(8)}.seg" }
