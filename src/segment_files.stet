@@ -28,10 +28,19 @@ pub fn open(copy_folder: Path) -> SegmentFiles {
 
 // Keeps other writers out until the result is dropped, and reads what they have sealed.
 pub fn SegmentFiles.take_turn(edit self) -> io.Lock {
-  lock = io.lock("{@folder}/")
+  lock = wait_for_lock(@folder)
   @read_new_segments()
   io.sync(@folder)  // A run that was killed may have left its last segment's name unsynced.
   lock
+}
+
+fn wait_for_lock(folder: Path) -> io.Lock {
+  loop {
+    return io.lock("{folder}/", wait: 10s) catch io.Error { reason: :busy, .. } {
+      Log.line("waiting for another run that is writing this copy")
+      continue
+    }
+  }
 }
 
 // Call this during a turn.
