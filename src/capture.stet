@@ -7,18 +7,22 @@ import ./chunks
 import ./entries { Entry, Span }
 import ./keys { KeyRange }
 import ./live_table { LiveTable }
+import ./pacing { Bounds, ChunkSize }
 import ./segment_files { SegmentFiles }
 import ./segments { Segment }
 
-type Rows = Int where 1 <= it, "must be 1 or more"
-
 pub data Options {
-  max_chunk: Rows = 16_384,  // the most rows to read at once
-  chunks: Size?,             // stop after this many chunks
-  row_time: Duration = 0s,   // act as if the source took this long to read each row
-}
+  min_chunk: ChunkSize?,          // the smallest chunk, in rows, and the first (64 by default)
+  max_chunk: ChunkSize = 16_384,  // the largest chunk
+  chunks: Size?,                  // stop after this many chunks
+  row_time: Duration = 0s,        // act as if the source took this long to read each row
+} where (min_chunk else 1) <= max_chunk, "--min-chunk is above --max-chunk"
 
 pub Options is cli.Cli
+
+fn Options.bounds(self) -> Bounds {
+  Bounds { least: @min_chunk else min(64, @max_chunk), most: @max_chunk }
+}
 
 // A long backlog is sealed in pieces of about this size, so that it's never all in memory.
 const backlog_piece_bytes = 4 << 20
@@ -67,10 +71,12 @@ fn Engine.follow_log(edit self) {
 }
 
 fn Engine.copy_chunk(edit self, wanted: KeyRange) {
+  bounds = @options.bounds()
+  size = bounds.size_to_use(@files.chunk_size)
   @table.refresh(@log)  // This keeps a long replay out of the time between the markers.
 
   low = @log.append([:low_marker])
-  chunk = @table.read_chunk(@log, wanted, @options.max_chunk)
+  chunk = @table.read_chunk(@log, wanted, size)
   if @options.row_time > 0s { _ = tasks.sleep(@options.row_time * chunk.rows.size) }
   high = @log.append([:high_marker])
 
@@ -78,6 +84,8 @@ fn Engine.copy_chunk(edit self, wanted: KeyRange) {
   span = @log.read_span(if @files.replica.has_begun() { @files.replica.cursor } else { low }, high)
   (range, rows_read) = (chunk.range, chunk.rows.size)
   collisions = chunks.count_collisions(range, span.entries_after(low.position))
-  @files.append(segments.woven(span, low.position, chunk))
+  var segment = segments.woven(span, low.position, chunk)
+  segment.next_chunk_size = bounds.next_size(size, rows_read, collisions)
+  @files.append(segment)
   Console.print("chunk {range}: {rows_read} read, {collisions} collided")
 }

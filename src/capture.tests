@@ -50,6 +50,29 @@ test "the source takes writes between the markers, and they win over the rows th
   })
 }
 
+// How many rows each chunk read, from a capture's output.
+fn chunk_sizes(output: Str) -> List<Int> {
+  output.lines().filter(line => line.starts_with("chunk")).map(line => {
+    (line.words().get(2) else "").to_int() else panic("a chunk's line says how many rows it read")
+  })
+}
+
+test "chunks grow while the source is quiet, shrink while it's busy, and resume at their size" {
+  with_source(() => {
+    _ = output_of("churn live --commits 1 --batch 2000 --keys 400")
+    capture = "capture live copy --min-chunk 2 --max-chunk 32 --row-time 1s"
+    expect chunk_sizes(output_of("{capture} --chunks 3")) == [2, 4, 8]
+    expect chunk_sizes(output_of("{capture} --chunks 3")) == [16, 32, 32]
+
+    churn = start_command("churn live --commits 35 --batch 200 --keys 400 --pause 2s")
+    expect chunk_sizes(output_of("{capture} --chunks 4")) == [32, 16, 8, 4]
+    expect churn.wait_for_exit(10m) == 0
+
+    _ = output_of("capture live copy")
+    expect_exact_copy()
+  })
+}
+
 test "a copy refuses a source with another history, whether shorter or longer" {
   with_six_rows(() => {
     _ = output_of("capture live copy")

@@ -3,6 +3,7 @@
 import bytes
 import error
 import io
+import ./pacing { ChunkSize }
 import ./replica { Replica }
 import ./seal
 import ./segments { Segment }
@@ -11,6 +12,7 @@ pub type SegmentFiles {
   folder: Path,
   pub readonly last_number: Size = 0,
   pub readonly replica: Replica = Replica.new(),
+  pub readonly chunk_size: ChunkSize? = none,  // What the latest chunk chose for the next.
 }
 
 // Does nothing to a copy that exists.
@@ -46,16 +48,20 @@ fn wait_for_lock(folder: Path) -> io.Lock {
 // Call this during a turn.
 pub fn SegmentFiles.append(edit self, segment: Segment) {
   io.save_new(@path_of(@last_number + 1), seal.close(bytes.encode(segment)))
+  @absorb(segment)
+}
+
+fn SegmentFiles.absorb(edit self, segment: Segment) {
   @last_number += 1
   @replica.apply(segment)
+  @chunk_size = segment.next_chunk_size else @chunk_size
 }
 
 fn SegmentFiles.read_new_segments(edit self) {
   loop {
     path = @path_of(@last_number + 1)
     sealed = io.read(path) catch io.Error { reason: :missing, .. } { return }
-    @replica.apply(unseal(sealed) else fail error.other("{path} is damaged"))
-    @last_number += 1
+    @absorb(unseal(sealed) else fail error.other("{path} is damaged"))
   }
 }
 

@@ -4,12 +4,13 @@ import bytes { Bytes }
 import ./chunks { Chunk }
 import ./entries { Entry, Span, replay_catches_up, row_after, source_row }
 import ./keys { AssetKey }
+import ./pacing { ChunkSize }
 
 pub type News =
   | nothing
   | copied(chunk: Chunk)  // These are the range's rows at the end of the span.
 
-pub data Segment { span: Span, news: News }
+pub data Segment { span: Span, news: News, next_chunk_size: ChunkSize? = none }
 pub Segment is Bytes { is_saved = true }
 
 pub spec fn Segment.is_true_to(self, log: [Entry]) -> Bool {
