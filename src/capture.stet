@@ -1,6 +1,5 @@
 // The engine, which weaves chunks of the source's table into its log, and seals the result.
 import cli
-import error
 import tasks
 import ./change_log { ChangeLog }
 import ./chunks
@@ -38,9 +37,19 @@ pub fn Engine.new(take log: ChangeLog, take files: SegmentFiles, options: Option
   Engine { log, table: LiveTable.new(), files, options }
 }
 
-// Brings the copy up to date with the log, and then copies each range that isn't covered.
-pub fn Engine.capture(edit self) {
+// Brings the copy up to date with the log, and then copies each range that isn't covered. A
+// suspect range is sealed as such first, so that it's still owed if this run is killed.
+pub fn Engine.capture(edit self, suspect: KeyRange?) {
   turn = @files.take_turn()
+  cursor = @files.replica.cursor
+  @log.check_continues(cursor)
+  if suspect is some(range) {
+    @files.append(Segment {
+      span: Span { from: cursor, to: cursor, entries: [] },
+      news: :suspect(range),
+    })
+  }
+
   @follow_log()
 
   var count = 0
@@ -55,9 +64,6 @@ pub fn Engine.capture(edit self) {
 fn Engine.follow_log(edit self) {
   var from = @files.replica.cursor, entries = List<Entry>()
   if not @files.replica.has_begun() { return }
-  if not @log.has_cursor(from) {
-    fail error.other("the source's log doesn't continue this copy, so start a new copy")
-  }
 
   head = @log.durable_head()
   @log.each_batch(copy from, head, (batch, to) => {

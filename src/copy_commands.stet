@@ -3,6 +3,7 @@ import error
 import io
 import ./capture { Engine }
 import ./change_log
+import ./keys { KeyRange }
 import ./replica { Replica }
 import ./segment_files
 import ./sheets
@@ -11,7 +12,13 @@ pub fn run_capture(source: Path, copy_folder: Path, options: capture.Options) {
   log = change_log.open(source)
   segment_files.create(copy_folder)
   var engine = Engine.new(log, segment_files.open(copy_folder), options)
-  engine.capture()
+  engine.capture(none)
+  Console.print(summary(engine.files.replica))
+}
+
+pub fn recopy(source: Path, copy_folder: Path, range: KeyRange, options: capture.Options) {
+  var engine = Engine.new(change_log.open(source), segment_files.open(copy_folder), options)
+  engine.capture(range)
   Console.print(summary(engine.files.replica))
 }
 
@@ -24,6 +31,24 @@ pub fn export_rows(copy_folder: Path) {
   if not files.replica.is_ready() { fail error.other("the copy isn't ready") }
   sheets.print_rows(files.replica.inventory)
   io.print_error(summary(files.replica))
+}
+
+// Compares every covered key with the source, as it was at the copy's position.
+pub fn verify(source: Path, copy_folder: Path) {
+  log = change_log.open(source)
+  files = segment_files.open(copy_folder)
+  replica = files.replica
+  log.check_continues(replica.cursor)
+  wrong = replica.inventory.keys_that_differ(log.inventory_at(replica.cursor.position))
+    .filter(key => not replica.pending.has(key))
+
+  Console.print(summary(replica))
+  for key in wrong { Console.print("key {key} differs") }
+  if (wrong.first(), wrong.last()) is (some(first), some(last)) {
+    fail error.other("the copy differs from the source, so recopy {KeyRange { first, last }}")
+  }
+
+  Console.print("every covered key matches the source")
 }
 
 fn summary(replica: Replica) -> Text {

@@ -46,6 +46,14 @@ test "whatever fails in a capture, the copy is never wrong, and the next run fin
   })
 }
 
+test "whatever fails in a recopy, the copy is never wrong, and the next run finishes it" {
+  with_six_rows(() => {
+    _ = output_of("capture live copy")
+    _ = simulate(() => run_command("recopy live copy 20..35"))
+    expect_recovery()
+  })
+}
+
 test "a copy never gets ahead of a write that a power cut can undo" {
   with_six_rows(() => {
     _ = output_of("capture live copy")
@@ -56,14 +64,15 @@ test "a copy never gets ahead of a write that a power cut can undo" {
   })
 }
 
-test "two captures, a writer and a reader can all run at once" (seed: u8) {
+test "two captures, a recopy, a writer and a reader can all run at once" (seed: u8) {
   with_six_rows(() => {
     _ = output_of("capture live copy --chunks 0")
     commands: List<Text> = [
       "capture live copy --max-chunk 2 --row-time 5ms",
       "capture live copy --max-chunk 3",
       "churn live --commits 3 --batch 20 --keys 61 --seed {seed}",
-      "status copy",
+      "recopy live copy 15..45",
+      "verify live copy",
     ]
 
     for outcome in simulate(only: [], () => tasks.map(commands, command => run_command(command))) {

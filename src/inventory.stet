@@ -109,3 +109,10 @@ fn Inventory.read_range(self, range: KeyRange) -> Chunk {
 
   Chunk { range, rows }
 }
+
+// The keys, in order, that have different rows in the two tables, or a row in just one.
+pub fn Inventory.keys_that_differ(self, other: Inventory) -> List<AssetKey> {
+  changed =
+    @rows.iter().filter_map((key, item) => if other.rows.get(key) != item { key } else { none })
+  (changed + other.rows.keys().filter(key => not @rows.has(key))).sorted()
+}

@@ -14,10 +14,21 @@ pub fn KeyRange.has(self, key: AssetKey) -> Bool { @first <= key <= @last }
 
 pub KeyRange is Bytes
 
-KeyRange is Shown {
-  fn text(self) -> LogLine {
+pub KeyRange is Shown, FromText {
+  fn text(self) -> Text {
     if @last == highest_key { "{@first}..end" } else { "{@first}..{@last}" }
   }
+
+  fn read(text: Str) -> KeyRange? {
+    (start, end) = text.cut_text("..")
+    first = try parse_key(start)
+    last = if end is some(digits) { try parse_key(digits) } else { first }
+    if first <= last { KeyRange { first, last } } else { none }
+  }
+}
+
+fn parse_key(text: Str) -> AssetKey? {
+  if text == "end" { highest_key } else { AssetKey.of(try text.parse_digits(10)) }
 }
 
 // The ranges are in order, and don't overlap.

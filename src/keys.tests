@@ -37,3 +37,11 @@ test "a set isn't empty while it has even the highest key" {
 }
 
 expect "{KeyRange { first: 2, last: 5 }} {all_keys}" == "2..5 0..end"
+expect KeyRange.read("7") == KeyRange { first: 7, last: 7 }
+
+expect KeyRange.read(each("", "5..2", "-1..2", "1..", "..1", "1..2..3", "9223372036854775808"))
+  is none
+
+test "a range reads back from its text" (range: KeyRange) {
+  expect KeyRange.read("{range}") == range
+}

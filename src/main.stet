@@ -6,7 +6,7 @@ import ./change_log
 import ./churn
 import ./copy_commands
 import ./entries { Item }
-import ./keys { AssetKey }
+import ./keys { AssetKey, KeyRange }
 import ./source_commands
 
 // Copies an equipment inventory while it goes on changing.
@@ -27,6 +27,10 @@ type Command =
   | log(source: cli.File)
   // start a copy, resume it, or bring it up to date
   | capture(source: cli.File, copy_folder: cli.File, capture.Options)
+  // stop trusting a range of keys, such as 10..20 or 50..end, and copy it again
+  | recopy(source: cli.File, copy_folder: cli.File, range: KeyRange, capture.Options)
+  // compare a copy with the source, at the copy's position
+  | verify(source: cli.File, copy_folder: cli.File)
   // say whether a copy is ready, and at what log position
   | status(copy_folder: cli.File)
   // print a ready copy's rows as CSV, and its position on standard error
@@ -52,6 +56,9 @@ fn run(command: Command) {
     :log(source) => source_commands.print_log(source.path())
     :capture(source, folder, options) =>
       copy_commands.run_capture(source.path(), folder.path(), options)
+    :recopy(source, folder, range, options) =>
+      copy_commands.recopy(source.path(), folder.path(), range, options)
+    :verify(source, folder) => copy_commands.verify(source.path(), folder.path())
     :status(folder) => copy_commands.print_status(folder.path())
     :export(folder) => copy_commands.export_rows(folder.path())
   }

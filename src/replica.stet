@@ -27,7 +27,7 @@ pub fn Replica.new() -> Replica {
   Replica { cursor: Cursor {}, inventory: Inventory.new(), pending: KeySet.full() }
 }
 
-// Every segment ends at or after a marker, so only a copy with none is at position 0.
+// A chunk ends at a marker, so only a copy that has never had one is at position 0.
 pub fn Replica.has_begun(self) -> Bool { @cursor.position > 0 }
 
 pub fn Replica.is_ready(self) -> Bool {
@@ -53,6 +53,7 @@ pub fn Replica.apply(edit self, segment: Segment) {
   claim every key: AssetKey {
     @pending.has(key) == match segment.news {
       :copied(chunk) if chunk.range.has(key) => false
+      :suspect(range) if range.has(key) => true
       else => (old @pending).has(key) or segment.span.from != old @cursor
     }
   }
@@ -78,6 +79,7 @@ pub fn Replica.apply(edit self, segment: Segment) {
   @cursor = segment.span.to
   match segment.news {
     :nothing => {}
+    :suspect(range) => @pending.add(range)
     :copied(chunk) => {
       @inventory.replace(chunk)
       @pending.remove(chunk.range)

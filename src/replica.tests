@@ -10,6 +10,7 @@ type Change = put(Few) | delete(Few)
 type Step =
   | chunk(extra_rows: Few, List<Change>, List<Change>, List<Change>)
   | follow(List<Change>)
+  | suspect(Few, Few)
   | skip(Change)
 
 // A source in memory. `slots` is the model: a row for each key, which shares no code with the copy.
@@ -52,6 +53,11 @@ fn World.take_step(edit self, edit replica: Replica, step: Step) {
       @make(changes)
       replica.apply(Segment { span: @span_since(start), news: :nothing })
     }
+    :suspect(a, b) => {
+      range = KeyRange { first: min(a, b), last: max(a, b) }
+      replica.apply(Segment { span: @span_since(start), news: :suspect(range) })
+      expect not replica.is_ready()
+    }
     :skip(change) => {
       @make([change])
       replica.apply(Segment { span: @span_since(@log.size), news: :nothing })
@@ -62,7 +68,9 @@ fn World.take_step(edit self, edit replica: Replica, step: Step) {
 
 test "covered keys always match the source, and a copy always gets ready" (steps: List<Step>) {
   var world = World {}, replica = Replica.new()
-  for step in steps + List.filled(6, Step.chunk(0, [], [], [])) {
+
+  // At worst, each of the six keys needs a chunk, and the keys above them need one more.
+  for step in steps + List.filled(7, Step.chunk(0, [], [], [])) {
     world.take_step(edit replica, step)
     for key, row in world.slots {
       expect replica.pending.has(key) or replica.inventory.rows.get(key) == row

@@ -32,7 +32,6 @@ pub fn open(copy_folder: Path) -> SegmentFiles {
 pub fn SegmentFiles.take_turn(edit self) -> io.Lock {
   lock = wait_for_lock(@folder)
   @read_new_segments()
-  io.sync(@folder)  // A run that was killed may have left its last segment's name unsynced.
   lock
 }
 
@@ -60,9 +59,13 @@ fn SegmentFiles.absorb(edit self, segment: Segment) {
 fn SegmentFiles.read_new_segments(edit self) {
   loop {
     path = @path_of(@last_number + 1)
-    sealed = io.read(path) catch io.Error { reason: :missing, .. } { return }
+    sealed = io.read(path) catch io.Error { reason: :missing, .. } { break }
     @absorb(unseal(sealed) else fail error.other("{path} is damaged"))
   }
+
+  // A run that failed may have left its last segment's name unsynced, and a power cut mustn't take
+  // back what this run goes on to report.
+  io.sync(@folder)
 }
 
 fn unseal(sealed: [u8]) -> Segment? { bytes.try_decode<Segment>(try seal.open(sealed)) }

@@ -3,12 +3,13 @@
 import bytes { Bytes }
 import ./chunks { Chunk }
 import ./entries { Entry, Span, replay_catches_up, row_after, source_row }
-import ./keys { AssetKey }
+import ./keys { AssetKey, KeyRange }
 import ./pacing { ChunkSize }
 
 pub type News =
   | nothing
-  | copied(chunk: Chunk)  // These are the range's rows at the end of the span.
+  | copied(chunk: Chunk)      // These are the range's rows at the end of the span.
+  | suspect(range: KeyRange)  // The range isn't covered until it's copied again.
 
 pub data Segment { span: Span, news: News, next_chunk_size: ChunkSize? = none }
 pub Segment is Bytes { is_saved = true }

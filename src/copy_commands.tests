@@ -1,0 +1,74 @@
+import bytes
+import server/scenarios { CommandResult, read_file_bytes, run_command, write_file }
+import ./entries { Item }
+import ./helpers { expect_exact_copy, output_of, refusal_of, with_six_rows }
+import ./seal
+import ./segments { Segment }
+
+with scenarios
+
+// Gives the first chunk a wrong row, a missing one and an extra one, under a good seal.
+fn forge_first_segment() {
+  path = "copy/segments/00000001.seg"
+  sealed = read_file_bytes(path) else panic("the copy has a segment")
+  var segment = bytes.try_decode<Segment>(seal.open(sealed) else []) else panic("it's sound")
+  if edit segment.news is :copied(chunk) {
+    for key in [20, 45] {
+      chunk.rows[key] = Item { name: "ghost", location: "", status: "" }
+    }
+
+    _ = chunk.rows.swap_remove(30)
+  }
+
+  write_file(path, seal.close(bytes.encode(segment)))
+}
+
+test "verify finds wrong, missing and extra rows, and a recopy of its range mends them" {
+  with_six_rows(() => {
+    _ = output_of("capture live copy")
+    forge_first_segment()
+
+    // This comes after the copy's position, so it isn't a difference.
+    _ = output_of("delete live 60")
+    expect run_command("verify live copy") == CommandResult {
+      exit_code: 1,
+      stdout: "ready at position 8, with 6 rows\nkey 20 differs\nkey 30 differs\nkey 45 differs\n",
+      stderr: "weave: the copy differs from the source, so recopy 20..45\n",
+    }
+
+    expect output_of("recopy live copy 20..45")
+      == "chunk 20..45: 3 read, 0 collided\nready at position 11, with 5 rows\n"
+    expect output_of("verify live copy").ends_with("every covered key matches the source\n")
+    expect_exact_copy()
+  })
+}
+
+test "a suspect range keeps the copy from being ready until some run copies it" {
+  with_six_rows(() => {
+    _ = output_of("capture live copy")
+    _ = output_of("recopy live copy 40..end --chunks 0")
+    expect output_of("recopy live copy 10 --chunks 0")
+      == "not ready at position 8, with keys 10..10, 40..end to copy\n"
+    expect refusal_of("export copy") == "weave: the copy isn't ready\n"
+    _ = output_of("capture live copy")
+    expect_exact_copy()
+  })
+}
+
+test "verify passes over the keys that aren't covered yet" {
+  with_six_rows(() => {
+    _ = output_of("capture live copy --max-chunk 2 --chunks 1")
+    expect output_of("verify live copy").ends_with("every covered key matches the source\n")
+  })
+}
+
+test "a recopy with the wrong source or copy changes nothing" {
+  with_six_rows(() => {
+    _ = output_of("capture live copy")
+    _ = output_of("init other")
+    expect refusal_of(each("recopy other copy 1..2", "verify other copy"))
+      .contains("doesn't continue")
+    expect refusal_of("recopy live typo 1..2") == "weave: \"typo\" isn't a copy\n"
+    expect_exact_copy()
+  })
+}
