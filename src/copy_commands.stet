@@ -5,7 +5,7 @@ import ./capture { Engine }
 import ./change_log
 import ./keys { KeyRange }
 import ./replica { Replica }
-import ./segment_files
+import ./segment_files { SegmentFiles }
 import ./sheets
 
 pub fn run_capture(source: Path, copy_folder: Path, options: capture.Options) {
@@ -13,18 +13,16 @@ pub fn run_capture(source: Path, copy_folder: Path, options: capture.Options) {
   segment_files.create(copy_folder)
   var engine = Engine.new(log, segment_files.open(copy_folder), options)
   engine.capture(none)
-  Console.print(summary(engine.files.replica))
+  print_state(engine.files)
 }
 
 pub fn recopy(source: Path, copy_folder: Path, range: KeyRange, options: capture.Options) {
   var engine = Engine.new(change_log.open(source), segment_files.open(copy_folder), options)
   engine.capture(range)
-  Console.print(summary(engine.files.replica))
+  print_state(engine.files)
 }
 
-pub fn print_status(copy_folder: Path) {
-  Console.print(summary(segment_files.open(copy_folder).replica))
-}
+pub fn print_status(copy_folder: Path) { print_state(segment_files.open(copy_folder)) }
 
 pub fn export_rows(copy_folder: Path) {
   files = segment_files.open(copy_folder)
@@ -42,13 +40,18 @@ pub fn verify(source: Path, copy_folder: Path) {
   wrong = replica.inventory.keys_that_differ(log.inventory_at(replica.cursor.position))
     .filter(key => not replica.pending.has(key))
 
-  Console.print(summary(replica))
+  print_state(files)
   for key in wrong { Console.print("key {key} differs") }
   if (wrong.first(), wrong.last()) is (some(first), some(last)) {
     fail error.other("the copy differs from the source, so recopy {KeyRange { first, last }}")
   }
 
   Console.print("every covered key matches the source")
+}
+
+fn print_state(files: SegmentFiles) {
+  Console.print(summary(files.replica))
+  for loss in files.losses { Console.print(loss) }
 }
 
 fn summary(replica: Replica) -> Text {

@@ -43,6 +43,13 @@ pub fn Replica.is_ready(self) -> Bool {
   @pending.is_empty()
 }
 
+pub fn Replica.forget_rows(edit self) {
+  claim every key: AssetKey { @pending.has(key) }
+
+  @inventory = Inventory.new()
+  @pending = KeySet.full()
+}
+
 pub fn Replica.apply(edit self, segment: Segment) {
   claim @cursor == segment.span.to
   claim every log: List<Entry> {
@@ -73,7 +80,7 @@ pub fn Replica.apply(edit self, segment: Segment) {
   }
 
   // A part of the log that was skipped could have changed any row.
-  if segment.span.from != @cursor { self = Replica.new() }
+  if segment.span.from != @cursor { @forget_rows() }
 
   @inventory.apply(segment.span.entries)
   @cursor = segment.span.to

@@ -13,6 +13,7 @@ pub type SegmentFiles {
   pub readonly last_number: Size = 0,
   pub readonly replica: Replica = Replica.new(),
   pub readonly chunk_size: ChunkSize? = none,  // What the latest chunk chose for the next.
+  pub readonly losses: List<Text> = [],        // A sentence about each damaged or missing segment.
 }
 
 // Does nothing to a copy that exists.
@@ -24,7 +25,17 @@ pub fn open(copy_folder: Path) -> SegmentFiles {
   if not io.exists(folder) { fail error.other("{copy_folder} isn't a copy") }
 
   var files = SegmentFiles { folder }
+  numbers = io.list_names(folder).filter_map(name => number_of(name)).sorted()
   files.read_new_segments()
+
+  // A listing can miss a file that's being added, so it's only used to find the far side of a gap.
+  for number in numbers {
+    if number > files.last_number + 1 {
+      files.lose_through(number - 1, "missing")
+      files.read_new_segments()
+    }
+  }
+
   files
 }
 
@@ -58,9 +69,12 @@ fn SegmentFiles.absorb(edit self, segment: Segment) {
 
 fn SegmentFiles.read_new_segments(edit self) {
   loop {
-    path = @path_of(@last_number + 1)
-    sealed = io.read(path) catch io.Error { reason: :missing, .. } { break }
-    @absorb(unseal(sealed) else fail error.other("{path} is damaged"))
+    sealed = io.read(@path_of(@last_number + 1)) catch io.Error { reason: :missing, .. } { break }
+    if unseal(sealed) is some(segment) {
+      @absorb(segment)
+    } else {
+      @lose_through(@last_number + 1, "damaged")
+    }
   }
 
   // A run that failed may have left its last segment's name unsynced, and a power cut mustn't take
@@ -68,6 +82,22 @@ fn SegmentFiles.read_new_segments(edit self) {
   io.sync(@folder)
 }
 
+// A lost segment could have changed any row, so only the chunks that come after it count.
+fn SegmentFiles.lose_through(edit self, number: Size, how: Str) {
+  first = @last_number + 1
+  which = if number == first { "segment {first} is" } else { "segments {first} to {number} are" }
+  @losses.push("{which} {how}, so only later chunks count")
+  @last_number = number
+  @replica.forget_rows()
+}
+
 fn unseal(sealed: [u8]) -> Segment? { bytes.try_decode<Segment>(try seal.open(sealed)) }
 
-fn SegmentFiles.path_of(self, number: Size) -> Path { "{@folder}/{number.zero_pad(8)}.seg" }
+fn SegmentFiles.path_of(self, number: Size) -> Path { "{@folder}/{name_of(number)}" }
+
+fn name_of(number: Size) -> Text { "{number.zero_pad(8)}.seg" }
+
+fn number_of(name: Str) -> Size? {
+  number = try Size.of(try name.cut('.').0.parse_digits(10))
+  if name == name_of(number) { number } else { none }
+}
