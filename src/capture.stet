@@ -11,10 +11,11 @@ import ./segment_files { SegmentFiles }
 import ./segments { Segment }
 
 pub data Options {
-  min_chunk: ChunkSize?,          // the smallest chunk, in rows, and the first (64 by default)
+  min_chunk: ChunkSize?,  // the smallest chunk, in rows, and the first (64 by default)
   max_chunk: ChunkSize = 16_384,  // the largest chunk
-  chunks: Size?,                  // stop after this many chunks
-  row_time: Duration = 0s,        // act as if the source took this long to read each row
+  chunks: Size?,  // stop after this many chunks
+  follow: Duration?,  // keep running, and catch up again after each pause of this length
+  row_time: Duration = 0s,  // act as if the source took this long to read each row
 } where (min_chunk else 1) <= max_chunk, "--min-chunk is above --max-chunk"
 
 pub Options is cli.Cli

@@ -50,6 +50,39 @@ test "the source takes writes between the markers, and they win over the rows th
   })
 }
 
+test "a follower keeps the copy up to date, and finishes a recopy that another run began" {
+  with_six_rows(() => {
+    follower = start_command("capture live copy --follow 1s")
+    wait(10s)
+    _ = output_of("delete live 10")
+    wait(10s)
+    _ = output_of("recopy live copy 0..30 --chunks 0")
+    wait(10s)
+    follower.signal(:kill)
+    expect follower.stdout() == """
+      chunk 0..end: 6 read, 0 collided
+      ready at position 8, with 6 rows
+      ready at position 9, with 5 rows
+      chunk 0..30: 2 read, 0 collided
+      ready at position 11, with 5 rows
+
+      """
+    expect_exact_copy()
+  })
+}
+
+test "two copies can follow one source, and they leave a quiet one alone" {
+  with_six_rows(() => {
+    followers = ["east", "west"].map(name => start_command("capture live {name} --follow 1s"))
+    wait(30s)
+    for follower in followers { follower.signal(:kill) }
+    for name in ["east", "west"] {
+      expect output_of("status {name}") == "ready at position 10, with 6 rows\n"
+      expect_exact_copy(name)
+    }
+  })
+}
+
 // How many rows each chunk read, from a capture's output.
 fn chunk_sizes(output: Str) -> List<Int> {
   output.lines().filter(line => line.starts_with("chunk")).map(line => {

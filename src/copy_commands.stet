@@ -1,6 +1,7 @@
 // The commands that make or show a copy.
 import error
 import io
+import tasks
 import ./capture { Engine }
 import ./change_log
 import ./keys { KeyRange }
@@ -11,15 +12,25 @@ import ./sheets
 pub fn run_capture(source: Path, copy_folder: Path, options: capture.Options) {
   log = change_log.open(source)
   segment_files.create(copy_folder)
-  var engine = Engine.new(log, segment_files.open(copy_folder), options)
-  engine.capture(none)
-  print_state(engine.files)
+  drive(Engine.new(log, segment_files.open(copy_folder), options), none, options.follow)
 }
 
 pub fn recopy(source: Path, copy_folder: Path, range: KeyRange, options: capture.Options) {
-  var engine = Engine.new(change_log.open(source), segment_files.open(copy_folder), options)
-  engine.capture(range)
+  log = change_log.open(source)
+  drive(Engine.new(log, segment_files.open(copy_folder), options), range, options.follow)
+}
+
+// A run that follows the source gives up its turn during each pause, so a recopy can come between.
+fn drive(take engine: Engine, suspect: KeyRange?, follow: Duration?) {
+  engine.capture(suspect)
   print_state(engine.files)
+
+  pause = follow else return
+  while tasks.sleep(pause) is :woke {
+    reported = engine.files.last_number
+    engine.capture(none)
+    if engine.files.last_number != reported { Console.print(summary(engine.files.replica)) }
+  }
 }
 
 pub fn print_status(copy_folder: Path) { print_state(segment_files.open(copy_folder)) }
