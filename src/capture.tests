@@ -1,4 +1,4 @@
-import server/scenarios { run_command, start_command, wait }
+import server/scenarios { run_command, set_disk_fault, start_command, wait }
 import ./helpers { expect_exact_copy, output_of, refusal_of, with_six_rows, with_source }
 
 with scenarios
@@ -79,6 +79,24 @@ test "two copies can follow one source, and they leave a quiet one alone" {
     for name in ["east", "west"] {
       expect output_of("status {name}") == "ready at position 10, with 6 rows\n"
       expect_exact_copy(name)
+    }
+  })
+}
+
+test "a writer that never rests doesn't keep the markers out, even on a slow disk" {
+  with_six_rows(() => {
+    set_disk_fault(:slow(50ms))
+    churn = start_command("churn live --commits 200 --keys 10")
+    wait(1s)
+    _ = output_of("capture live copy --max-chunk 8")
+    expect churn.exit_code() is none
+    churn.signal(:kill)
+    expect_exact_copy()
+
+    // Each high marker had to wait for no more than two of the writer's commits.
+    kinds = output_of("log live").lines().map(line => Text(line.split(',').get(1) else ""))
+    for at, kind in kinds {
+      if kind == "low" { expect kinds[at + 1..].first_items(3).has("high") }
     }
   })
 }

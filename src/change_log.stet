@@ -57,7 +57,7 @@ pub fn ChangeLog.append(self, take entries: List<Entry>) -> Cursor {
   frame.put_le64(u64(payload.size))
   frame.extend(payload)
 
-  var appender = io.open_appender("{@folder}/log")
+  var appender = @take_turn()
   head = @head()
   if not ends_a_frame(appender.file, head) { fail damaged("{@folder}/log") }
   checksum = crc.crc64(head.checksum, frame)
@@ -70,6 +70,13 @@ pub fn ChangeLog.append(self, take entries: List<Entry>) -> Cursor {
   io.save("{@folder}/head", seal.close(bytes.encode(end)))
   _ = take appender  // Other writers have to wait until the head is saved.
   end
+}
+
+// Locks aren't fair, so a busy writer could take the log's again before a marker ever got it. The
+// folder's lock is the place next in line: whoever waits holds it, and the busy writer goes behind.
+fn ChangeLog.take_turn(self) -> io.Appender {
+  _next_in_line = io.lock("{@folder}/")
+  io.open_appender("{@folder}/log")
 }
 
 // Passes on each batch between two cursors, with the cursor that follows it.
