@@ -41,7 +41,7 @@ pub fn Engine.new(take log: ChangeLog, take files: SegmentFiles, options: Option
 // Brings the copy up to date with the log, and then copies each range that isn't covered. A
 // suspect range is sealed as such first, so that it's still owed if this run is killed.
 pub fn Engine.capture(edit self, suspect: KeyRange?) {
-  turn = @files.take_turn()
+  _turn = @files.take_turn()
   cursor = @files.replica.cursor
   @log.check_continues(cursor)
   if suspect is some(range) {
@@ -58,8 +58,6 @@ pub fn Engine.capture(edit self, suspect: KeyRange?) {
     @copy_chunk(wanted)
     count += 1
   }
-
-  _ = take turn
 }
 
 fn Engine.follow_log(edit self) {
@@ -78,6 +76,24 @@ fn Engine.follow_log(edit self) {
 }
 
 fn Engine.copy_chunk(edit self, wanted: KeyRange) {
+  // The read comes between two committed markers, and is woven with the log from one to the other.
+  claim before LiveTable.read_chunk(_, _, _, _) {
+    last ChangeLog.append(_, marker) returned _ and marker == [Entry.low_marker]
+  }
+
+  claim before ChangeLog.append(_, marker) {
+    (marker == [Entry.high_marker]) == (LiveTable.read_chunk called)
+  }
+
+  claim before segments.woven(span, low, _) {
+    (any ChangeLog.append(_, marker) returned end {
+      marker == [Entry.low_marker] and end.position == low
+    })
+      and (any ChangeLog.append(_, marker) returned end {
+        marker == [Entry.high_marker] and end == span.to
+      })
+  }
+
   bounds = @options.bounds()
   size = bounds.size_to_use(@files.chunk_size)
   @table.refresh(@log)  // This keeps a long replay out of the time between the markers.

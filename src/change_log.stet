@@ -93,6 +93,8 @@ pub fn ChangeLog.each_batch<E>(self, from: Cursor, to: Cursor, visit: fn([Entry]
 }
 
 pub fn ChangeLog.read_span(self, from: Cursor, to: Cursor) -> Span {
+  claim if succeeds { result.from == from and result.to == to }
+
   var entries = List<Entry>()
   @each_batch(from, to, (batch, _) => entries.extend(batch))
   Span { from, to, entries }

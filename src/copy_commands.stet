@@ -36,6 +36,10 @@ fn drive(take engine: Engine, suspect: KeyRange?, follow: Duration?) {
 pub fn print_status(copy_folder: Path) { print_state(segment_files.open(copy_folder)) }
 
 pub fn export_rows(copy_folder: Path) {
+  claim before sheets.print_rows(rows) {
+    any Replica.is_ready(replica) returned true { identical(replica.inventory, rows) }
+  }
+
   files = segment_files.open(copy_folder)
   if not files.replica.is_ready() { fail error.other("the copy isn't ready") }
   sheets.print_rows(files.replica.inventory)

@@ -52,6 +52,15 @@ proof fn replay_changes_nothing(log: [Entry], low: Int, high: Int, key: AssetKey
   if high > low { replay_changes_nothing(log, low, high - 1, key) }
 }
 
+pub proof fn other_entries_change_nothing(log: [Entry], low: Int, high: Int, key: AssetKey) {
+  require 0 <= low <= high <= log.size
+  require every at in low..high { log[at].key() != key }
+  claim source_row(log, high, key) == source_row(log, low, key)
+  decreases high
+
+  if high > low { other_entries_change_nothing(log, low, high - 1, key) }
+}
+
 // Entries that are committed together, or not at all.
 pub data Batch { entries: List<Entry> }
 pub Batch is Bytes { is_saved = true }

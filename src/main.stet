@@ -43,6 +43,17 @@ data DumpOptions {
 Command is cli.Cli
 DumpOptions is cli.Cli { at as "--at POSITION" }
 
+// Apart from writing the source's log and head, no command changes, replaces or removes a file.
+claim never uses files except [
+  files.read,
+  io.save_new,
+  io.make_folders,
+  io.lock,
+  io.sync,
+  change_log.create,
+  change_log.ChangeLog.append,
+]
+
 fn run(command: Command) {
   match command {
     :init(source) => change_log.create(source.path())

@@ -1,5 +1,7 @@
 // What a copy's segments add up to.
-import ./entries { Cursor, Entry, replay_catches_up, row_after, source_row }
+import ./entries {
+  Cursor, Entry, other_entries_change_nothing, replay_catches_up, row_after, source_row,
+}
 import ./inventory { Inventory }
 import ./keys { AssetKey, KeySet }
 import ./segments { Segment }
@@ -92,4 +94,20 @@ pub fn Replica.apply(edit self, segment: Segment) {
       @pending.remove(chunk.range)
     }
   }
+}
+
+// The harm that must never happen, in terms of the log alone. Whatever the chunks read, a covered
+// key shows its latest change, so an update isn't overridden and a deleted row isn't revived. And a
+// key that the log never named has no row.
+pub proof fn latest_change_stands(replica: Replica, log: [Entry], key: AssetKey, at: Int) {
+  require replica.agrees_with(log), not replica.pending.has(key)
+  require -1 <= at < replica.cursor.position <= log.size
+  require every later in at + 1..replica.cursor.position { log[later].key() != key }
+  claim if at >= 0 and log[at] is :put(changed, item) and changed == key {
+    replica.inventory.rows.get(key) == item
+  }
+
+  claim if at == -1 or log[at] == :delete(key) { replica.inventory.rows.get(key) is none }
+
+  other_entries_change_nothing(log, at + 1, replica.cursor.position, key)
 }
