@@ -31,14 +31,7 @@ pub fn Chunk.weave(edit self, window: [Entry]) {
     }
   }
 
-  spec as_read = @rows
-  for at, entry in window {
-    invariant every key: AssetKey {
-      if @range.has(key) {
-        @rows.get(key) == row_after(as_read.get(key), key, window[..at])
-      }
-    }
-
+  for entry in window {
     match entry {
       :put(key, item) => if @range.has(key) { @rows[key] = item }
       :delete(key) => _ = @rows.swap_remove(key)

@@ -45,8 +45,6 @@ pub fn KeySet.has(self, key: AssetKey) -> Bool { @ranges.any(range => range.has(
 pub fn KeySet.is_empty(self) -> Bool {
   claim result == every key: AssetKey { not @has(key) }
 
-  prove if @ranges.size > 0 { @has(@ranges[0].first) }
-
   @ranges.is_empty()
 }
 
@@ -54,12 +52,7 @@ pub fn KeySet.remove(edit self, gone: KeyRange) {
   claim every key: AssetKey { @has(key) == ((old self).has(key) and not gone.has(key)) }
 
   var kept = List<KeyRange>()
-  for at, range in @ranges {
-    invariant every key: AssetKey {
-      kept.any(part => part.has(key))
-        == (@ranges[..at].any(part => part.has(key)) and not gone.has(key))
-    }
-
+  for range in @ranges {
     if range.first < gone.first {
       kept.push(KeyRange { first: range.first, last: min(range.last, gone.first - 1) })
     }

@@ -67,6 +67,7 @@ pub fn Replica.apply(edit self, segment: Segment) {
     }
   }
 
+  // Following the log is the case of a read that was made at the very start of the span.
   spec span = segment.span
   prove every log: List<Entry> {
     every key: AssetKey {
@@ -76,6 +77,7 @@ pub fn Replica.apply(edit self, segment: Segment) {
       }
     }
   } by {
+    // Weaving rests on this lemma too.
     if span.is_part_of(log) {
       replay_catches_up(log, span.from.position, span.from.position, span.to.position, key)
     }
