@@ -84,3 +84,19 @@ test "damage to any byte of the source is reported" (in_head: Bool, at: u16, is_
     expect refusal_of("log live") == "weave: \"{path}\" is damaged\n"
   })
 }
+
+test "a writer doesn't build on a log that has lost its end" {
+  with_source(() => {
+    _ = output_of("put live 1 a b c")
+    write_file("live/log", "short")
+    expect refusal_of("delete live 1") == "weave: \"live/log\" is damaged\n"
+    expect read_file_bytes("live/log") == "short".bytes
+  })
+}
+
+test "rows that aren't UTF-8 are refused" {
+  with_source(() => {
+    write_file("rows", concat([header, "1,a,b,", [0xff]]))
+    expect refusal_of("load live rows") == "weave: the rows aren't UTF-8\n"
+  })
+}
