@@ -14,7 +14,12 @@ import ./seal
 
 pub type ChangeLog { folder: Path }
 
+// Does nothing to a source that has never had a commit, so an init that failed can be repeated.
 pub fn create(folder: Path) {
+  // A head that outlives its log is the only sign that there were ever any rows.
+  has_commits = io.exists("{folder}/head") and ChangeLog { folder }.head() != Cursor {}
+  if has_commits and (io.stat("{folder}/log")?.size else 0) == 0 { fail damaged("{folder}/log") }
+
   io.make_folders(folder)
   appender = io.open_appender("{folder}/log")
   if appender.size > 0 { fail error.other("{folder} already has a change log") }

@@ -58,6 +58,28 @@ test "a source is never made by accident, or made again over its log" {
   })
 }
 
+test "init reports a source whose log was emptied or removed, and leaves it as it is" {
+  with_source(() => {
+    _ = output_of("put live 1 a b c")
+    if each(true, false) { write_file("live/log", "") } else { remove_file("live/log") }
+    damaged = each("live/log", "live/head")
+    if damaged == "live/head" { write_file("live/head", "") }
+
+    files = (read_file_bytes("live/head"), read_file_bytes("live/log"))
+    expect refusal_of("init live") == "weave: \"{damaged}\" is damaged\n"
+    expect (read_file_bytes("live/head"), read_file_bytes("live/log")) == files
+    expect refusal_of("dump live").contains(damaged)
+  })
+}
+
+test "whatever fails in an init, another one finishes it" {
+  with_source(() => {
+    _ = simulate(() => run_command("init fresh"))
+    _ = output_of("init fresh")
+    expect output_of("put fresh 1 a b c") == "committed at position 1\n"
+  })
+}
+
 test "whatever fails, a change is committed whole or not at all" {
   with_source(() => {
     _ = output_of("put live 1 a b c")
