@@ -45,6 +45,8 @@ pub fn Engine.capture(edit self, suspect: KeyRange?) {
   cursor = @files.replica.cursor
   @log.check_continues(cursor)
   if suspect is some(range) {
+    // If the source can't be read, the copy may have the only rows that are left, so it keeps them.
+    @table.refresh(@log)
     @files.append(Segment {
       span: Span { from: cursor, to: cursor, entries: [] },
       news: :suspect(range),

@@ -1,7 +1,7 @@
 import bytes
 import server/scenarios { CommandResult, read_file_bytes, run_command, write_file }
 import ./entries { Item }
-import ./helpers { expect_exact_copy, output_of, refusal_of, with_six_rows }
+import ./helpers { damage, expect_exact_copy, output_of, refusal_of, with_six_rows }
 import ./seal
 import ./segments { Segment }
 
@@ -70,5 +70,16 @@ test "a recopy with the wrong source or copy changes nothing" {
       .contains("doesn't continue")
     expect refusal_of("recopy live typo 1..2") == "weave: \"typo\" isn't a copy\n"
     expect_exact_copy()
+  })
+}
+
+test "a recopy from a damaged source leaves a good copy as it was" {
+  with_six_rows(() => {
+    _ = output_of("capture live copy")
+    exported = run_command("export copy")
+    damage("live/log")
+    expect refusal_of(each("recopy live copy 10..20", "recopy live copy 10..20 --chunks 0"))
+      == "weave: \"live/log\" is damaged\n"
+    expect exported.exit_code == 0 and run_command("export copy") == exported
   })
 }

@@ -1,5 +1,5 @@
 // Helpers for the tests that run the real main on a simulated machine.
-import server/scenarios { run_command }
+import server/scenarios { read_file_bytes, run_command, write_file }
 import ./main
 
 // Runs a scene on a machine that has an empty source, in the folder `live`.
@@ -31,6 +31,13 @@ pub fn with_six_rows(scene: fn()) {
     expect run_command("load live -", input: "key,name,location,status\n{rows}").exit_code == 0
     scene()
   })
+}
+
+// Flips a bit of one byte in a file. In a log, the default is in the first frame's batch.
+pub fn damage(path: Str, at: Size = 20) {
+  var contents = read_file_bytes(path) else panic("there's such a file")
+  contents[at] ^= 0x40
+  write_file(path, contents)
 }
 
 // Expects a copy to be ready, and to equal the source at the position that it states.
