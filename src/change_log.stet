@@ -31,6 +31,15 @@ pub fn open(folder: Path) -> ChangeLog {
   ChangeLog { folder }
 }
 
+// A change can only be read back by way of every frame before it, so a writer checks them all
+// first. That takes no lock, and so holds up nobody else.
+pub fn open_to_write(folder: Path) -> ChangeLog {
+  log = open(folder)
+  head = log.head()
+  if not is_sound_up_to(io.open("{folder}/log"), head) { fail damaged("{folder}/log") }
+  log
+}
+
 // Where the committed entries end.
 pub fn ChangeLog.head(self) -> Cursor {
   sealed = io.read("{@folder}/head")
@@ -132,6 +141,32 @@ fn read_frame(file: io.File, at: Cursor, limit: Size) -> (Batch, Cursor)? {
   batch = try bytes.try_decode<Batch>(body[..length])
   position = at.position + batch.entries.size
   (batch, Cursor { position, offset: at.offset + length + 16, checksum })
+}
+
+// Checks what `read_frame` does of each frame's length and checksum. It's many times faster, since
+// it neither decodes a batch nor holds a whole one in memory.
+fn is_sound_up_to(file: io.File, head: Cursor) -> Bool {
+  var input = file.reader(max_bytes: head.offset), checksum: u64 = 0
+  while input.position() < head.offset {
+    _ = input.fill(8)
+    length = input.buffered().le64(0) else return false
+    if length > u64(head.offset) { return false }
+
+    var left = Int(length) + 8
+    while left > 0 {
+      piece = min(input.fill(1), left)
+      if piece == 0 { return false }
+      checksum = crc.crc64(checksum, input.buffered()[..piece])
+      input.skip(piece)
+      left -= piece
+    }
+
+    _ = input.fill(8)
+    if input.buffered().le64(0) != checksum { return false }
+    input.skip(8)
+  }
+
+  checksum == head.checksum
 }
 
 fn ends_a_frame(file: io.File, cursor: Cursor) -> Bool {

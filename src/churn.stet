@@ -21,7 +21,7 @@ const names: List<Text> = ["Infusion pump", "Ventilator", "Defibrillator", "Bed"
 const statuses: List<Text> = ["ready", "in use", "cleaning", "in repair"]
 
 pub fn run(source: Path, options: Options) {
-  log = change_log.open(source)
+  log = change_log.open_to_write(source)
   var rng = random.new(options.seed), position = 0
   for _ in 0..options.commits {
     position =

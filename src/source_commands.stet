@@ -6,7 +6,7 @@ import ./entries { Cursor, Entry }
 import ./sheets
 
 pub fn commit(source: Path, take entries: List<Entry>) {
-  end = change_log.open(source).append(entries)
+  end = change_log.open_to_write(source).append(entries)
   Console.print("committed at position {end.position}")
 }
 

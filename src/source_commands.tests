@@ -1,7 +1,7 @@
 import server/scenarios {
   check_all_or_nothing, check_concurrent, read_file_bytes, remove_file, run_command, write_file,
 }
-import ./helpers { output_of, refusal_of, with_source }
+import ./helpers { damage, output_of, refusal_of, with_source }
 
 with scenarios
 
@@ -104,6 +104,35 @@ test "damage to any byte of the source is reported" (in_head: Bool, at: u16, is_
     if is_cut { contents.truncate(index) } else { contents[index] ^= 0x40 }
     write_file(path, contents)
     expect refusal_of("log live") == "weave: \"{path}\" is damaged\n"
+  })
+}
+
+test "no write is acknowledged on top of damage to any byte of the log, or a cut at any" {
+  with_source(() => {
+    _ = output_of("put live 1 a b c")
+    _ = output_of("delete live 1")
+    write_file("rows", header + "2,d,e,f\n")
+    command = each("put live 2 d e f", "delete live 1", "load live rows", "churn live --commits 1")
+    is_cut = each(false, true)
+
+    sound = read_file_bytes("live/log") else panic("a source has a log")
+    for at in 0..sound.size {
+      write_file("live/log", if is_cut { sound[..at] } else { sound[..] })
+      if not is_cut { damage("live/log", at) }
+
+      files = (read_file_bytes("live/head"), read_file_bytes("live/log"))
+      expect refusal_of(command) == "weave: \"live/log\" is damaged\n"
+      expect (read_file_bytes("live/head"), read_file_bytes("live/log")) == files
+    }
+  })
+}
+
+test "a writer checks all of a frame that takes several reads" {
+  with_source(() => {
+    _ = output_of("churn live --commits 1 --batch 5000")
+    expect output_of("delete live 1") == "committed at position 5001\n"
+    damage("live/log", 100_000)
+    expect refusal_of("delete live 1") == "weave: \"live/log\" is damaged\n"
   })
 }
 
