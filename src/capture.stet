@@ -104,6 +104,7 @@ fn Engine.copy_chunk(edit self, wanted: KeyRange) {
   chunk = @table.read_chunk(@log, wanted, size)
   if @options.row_time > 0s { _ = tasks.sleep(@options.row_time * chunk.rows.size) }
   high = @log.append([:high_marker])
+  @table.check_read_between(@log, low, high)
 
   // A new copy needs none of the log before its first marker.
   span = @log.read_span(if @files.replica.has_begun() { @files.replica.cursor } else { low }, high)

@@ -1,4 +1,6 @@
-import server/scenarios { run_command, set_disk_fault, start_command, wait }
+import server/scenarios {
+  read_file_bytes, run_command, set_disk_fault, start_command, wait, write_file,
+}
 import ./helpers { expect_exact_copy, output_of, refusal_of, with_six_rows, with_source }
 
 with scenarios
@@ -133,6 +135,39 @@ test "a copy refuses a source with another history, whether shorter or longer" {
       == "weave: the source's log doesn't continue this copy, so start a new copy\n"
     expect refusal_of("capture copy live") == "weave: \"copy\" isn't a source\n"
     expect refusal_of("status live") == "weave: \"live\" isn't a copy\n"
+    expect_exact_copy()
+  })
+}
+
+fn copy_source(from: Str, to: Str) {
+  for name in ["log", "head"] {
+    write_file("{to}/{name}", read_file_bytes("{from}/{name}") else panic("a source has both"))
+  }
+}
+
+test "a chunk isn't sealed if the source is restored to before a row that it read" {
+  with_six_rows(() => {
+    // A slow disk leaves time to stop the capture between its low marker and its read.
+    set_disk_fault(:slow(1s))
+    capture = start_command("capture live copy --row-time 1m")
+    while not output_of("log live").contains(",low,") { wait(100ms) }
+    capture.signal(:stop)
+    set_disk_fault(:ok)
+
+    // The stopped run still has the log's lock, so the row goes in by way of a twin.
+    for name in ["backup", "twin"] { copy_source("live", name) }
+    _ = output_of("put twin 15 ghost ward new")
+    copy_source("twin", "live")
+    capture.signal(:cont)
+    wait(1m)
+
+    copy_source("backup", "live")
+    for _ in 0..each(0, 3) { _ = output_of("put live 10 pump ICU broken") }
+    expect capture.wait_for_exit(1h) == 1
+    expect capture.stderr() == "weave: the source's history changed while a chunk was being read\n"
+    expect refusal_of("export copy") == "weave: the copy isn't ready\n"
+
+    _ = output_of("capture live copy")
     expect_exact_copy()
   })
 }

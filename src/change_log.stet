@@ -55,10 +55,15 @@ pub fn ChangeLog.durable_head(self) -> Cursor {
   head
 }
 
+// Whether the cursor is a place in the log's committed history.
+pub fn ChangeLog.has(self, cursor: Cursor) -> Bool {
+  cursor.offset <= @head().offset and ends_a_frame(io.open("{@folder}/log"), cursor)
+}
+
 // Refuses a copy's cursor if it's from another source, or from history that this one has lost by
 // being restored from a backup.
 pub fn ChangeLog.check_continues(self, cursor: Cursor) {
-  if cursor.offset > @head().offset or not ends_a_frame(io.open("{@folder}/log"), cursor) {
+  if not @has(cursor) {
     fail error.other("the source's log doesn't continue this copy, so start a new copy")
   }
 }
