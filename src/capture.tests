@@ -1,3 +1,4 @@
+import io
 import server/scenarios {
   read_file_bytes, run_command, set_disk_fault, start_command, wait, write_file,
 }
@@ -100,6 +101,25 @@ test "a writer that never rests doesn't keep the markers out, even on a slow dis
     for at, kind in kinds {
       if kind == "low" { expect kinds[at + 1..].first_items(3).has("high") }
     }
+  })
+}
+
+test "a writer that comes later goes behind a marker that's waiting for the log" {
+  with_six_rows(() => {
+    earlier_writer = io.lock("live/log")
+    capture = start_command("capture live copy")
+    wait(1s)
+
+    // The marker is stopped when the log comes free, so without a queue the writer would get it.
+    capture.signal(:stop)
+    _ = take earlier_writer
+    later_writer = start_command("delete live 10")
+    wait(1s)
+    capture.signal(:cont)
+
+    expect capture.wait_for_exit(1m) == 0 and later_writer.wait_for_exit(1m) == 0
+    expect output_of("log live").lines()[7] == "7,low,,,,"
+    expect_exact_copy()
   })
 }
 
