@@ -66,7 +66,7 @@ pub fn verify(source: Path, copy_folder: Path) {
 
 fn print_state(files: SegmentFiles) {
   Console.print(summary(files.replica))
-  for loss in files.losses { Console.print(loss) }
+  for loss in files.losses { Console.print(loss.sentence()) }
 }
 
 fn summary(replica: Replica) -> Text {

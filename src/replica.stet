@@ -1,9 +1,9 @@
 // What a copy's segments add up to.
 import ./entries {
-  Cursor, Entry, other_entries_change_nothing, replay_catches_up, row_after, source_row,
+  Cursor, Entry, Span, other_entries_change_nothing, replay_catches_up, row_after, source_row,
 }
 import ./inventory { Inventory }
-import ./keys { AssetKey, KeySet }
+import ./keys { AssetKey, KeySet, all_keys }
 import ./segments { Segment }
 
 pub type Replica {
@@ -31,6 +31,12 @@ pub fn Replica.new() -> Replica {
 
 // A chunk ends at a marker, so only a copy that has never had one is at position 0.
 pub fn Replica.has_begun(self) -> Bool { @cursor.position > 0 }
+
+// A copy never goes back in the log, and only skips ahead while it has no rows to go stale.
+pub fn Replica.can_follow(self, span: Span) -> Bool {
+  has_no_rows = not @has_begun() or @pending.ranges == [all_keys]
+  span.from == @cursor or (span.from.position > @cursor.position and has_no_rows)
+}
 
 pub fn Replica.is_ready(self) -> Bool {
   claim result == every key: AssetKey { not @pending.has(key) }

@@ -1,5 +1,5 @@
-import ./entries { Item, Span }
-import ./keys { KeyRange, all_keys }
+import ./entries { Item }
+import ./keys { KeyRange }
 import ./segments
 
 // With so few keys, changes often collide with chunks.

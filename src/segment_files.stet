@@ -10,10 +10,26 @@ import ./segments { Segment }
 
 pub type SegmentFiles {
   folder: Path,
+  copy_id: Int? = none,  // That of the first segment that was believed and has one.
   pub readonly last_number: Size = 0,
   pub readonly replica: Replica = Replica.new(),
   pub readonly chunk_size: ChunkSize? = none,  // What the latest chunk chose for the next.
-  pub readonly losses: List<Text> = [],        // A sentence about each damaged or missing segment.
+  pub readonly losses: List<Loss> = [],
+}
+
+pub table Fault | words: Str {
+  missing       | "missing"
+  damaged       | "damaged"
+  foreign       | "from another copy"
+  out_of_order  | "out of order"
+}
+
+// A run of segments that can't be believed. Both ends are included.
+pub data Loss { first: Size, last: Size, fault: Fault }
+
+pub fn Loss.sentence(self) -> Text {
+  which = if @first == @last { "segment {@first} is" } else { "segments {@first} to {@last} are" }
+  "{which} {@fault.words}, so only later chunks count"
 }
 
 // Does nothing to a copy that exists.
@@ -31,7 +47,7 @@ pub fn open(copy_folder: Path) -> SegmentFiles {
   // A listing can miss a file that's being added, so it's only used to find the far side of a gap.
   for number in numbers {
     if number > files.last_number + 1 {
-      files.lose_through(number - 1, "missing")
+      files.lose_through(number - 1, :missing)
       files.read_new_segments()
     }
   }
@@ -56,13 +72,17 @@ fn wait_for_lock(folder: Path) -> io.Lock {
 }
 
 // Call this during a turn.
-pub fn SegmentFiles.append(edit self, segment: Segment) {
+pub fn SegmentFiles.append(edit self, take segment: Segment) {
+  require @replica.can_follow(segment.span)
+
+  segment.copy_id = @copy_id else Random.below(Int.max_value())
   io.save_new(@path_of(@last_number + 1), seal.close(bytes.encode(segment)))
   @absorb(segment)
 }
 
 fn SegmentFiles.absorb(edit self, segment: Segment) {
   @last_number += 1
+  @copy_id = segment.copy_id
   @replica.apply(segment)
   @chunk_size = segment.next_chunk_size else @chunk_size
 }
@@ -70,11 +90,7 @@ fn SegmentFiles.absorb(edit self, segment: Segment) {
 fn SegmentFiles.read_new_segments(edit self) {
   loop {
     sealed = io.read(@path_of(@last_number + 1)) catch io.Error { reason: :missing, .. } { break }
-    if unseal(sealed) is some(segment) {
-      @absorb(segment)
-    } else {
-      @lose_through(@last_number + 1, "damaged")
-    }
+    @take_in(unseal(sealed))
   }
 
   // A run that failed may have left its last segment's name unsynced, and a power cut mustn't take
@@ -82,11 +98,25 @@ fn SegmentFiles.read_new_segments(edit self) {
   io.sync(@folder)
 }
 
+// Believes the next segment or sets it aside. It's none if its seal was broken.
+fn SegmentFiles.take_in(edit self, unsealed: Segment?) {
+  number = @last_number + 1
+  match unsealed {
+    none => @lose_through(number, :damaged)
+    some(segment) if @is_foreign(segment) => @lose_through(number, :foreign)
+    some(segment) if not @replica.can_follow(segment.span) => @lose_through(number, :out_of_order)
+    some(segment) => @absorb(segment)
+  }
+}
+
+// Cursors alone can't tell, since a loss leaves nothing for the next segment to follow on from.
+fn SegmentFiles.is_foreign(self, segment: Segment) -> Bool {
+  @copy_id is not none and segment.copy_id != @copy_id
+}
+
 // A lost segment could have changed any row, so only the chunks that come after it count.
-fn SegmentFiles.lose_through(edit self, number: Size, how: Str) {
-  first = @last_number + 1
-  which = if number == first { "segment {first} is" } else { "segments {first} to {number} are" }
-  @losses.push("{which} {how}, so only later chunks count")
+fn SegmentFiles.lose_through(edit self, number: Size, fault: Fault) {
+  @losses.push(Loss { first: @last_number + 1, last: number, fault })
   @last_number = number
   @replica.forget_rows()
 }

@@ -69,9 +69,88 @@ test "whichever segments go missing, a capture makes up for them" (gone: [Bool; 
 test "a sound segment in the wrong place doesn't make a wrong copy" {
   with_four_segments(() => {
     write_file(path_of_segment(2), segment_bytes(1))
+    expect output_of("status copy")
+      .ends_with("segment 2 is out of order, so only later chunks count\n")
     expect refusal_of("export copy") == "weave: the copy isn't ready\n"
     _ = output_of("capture live copy")
     expect_exact_copy()
+  })
+}
+
+test "an old segment that's repeated doesn't cover a suspect range, or take the copy back" {
+  with_six_rows(() => {
+    _ = output_of("capture live copy")
+    _ = output_of("recopy live copy 10..20 --chunks 0")
+    write_file(path_of_segment(3), segment_bytes(1))
+    expect output_of("status copy") == """
+      not ready at position 8, with keys 0..end to copy
+      segment 3 is out of order, so only later chunks count
+
+      """
+  })
+}
+
+// Makes a copy of another source, whose log is shorter than `live`'s or longer. Its first and third
+// segments each cover every key. Returns the three of them.
+fn foreign_segments() -> List<List<u8>> {
+  _ = output_of("init other")
+  _ = output_of("churn other --commits 1 --batch {each(1, 50)}")
+  _ = output_of("capture other foreign")
+  _ = output_of("recopy other foreign 0..end")
+  [1, 2, 3].map(number => {
+    read_file_bytes("foreign/segments/0000000{number}.seg") else panic("it has three segments")
+  })
+}
+
+test "a sound segment from a copy of another source is reported, and never believed" {
+  with_six_rows(() => {
+    _ = output_of("capture live copy")
+    write_file(path_of_segment(2), foreign_segments()[0])
+    expect output_of("status copy") == """
+      not ready at position 8, with keys 0..end to copy
+      segment 2 is from another copy, so only later chunks count
+
+      """
+    expect refusal_of("export copy") == "weave: the copy isn't ready\n"
+    _ = output_of("capture live copy")
+    expect_exact_copy()
+  })
+}
+
+test "nor is one believed after a gap, damage or another like it" {
+  with_six_rows(() => {
+    _ = output_of("capture live copy")
+    foreign = foreign_segments()
+    fault = each(Fault.missing, :damaged, :foreign)
+    if fault is :damaged { write_file(path_of_segment(2), "x") }
+    if fault is :foreign { write_file(path_of_segment(2), foreign[1]) }
+    write_file(path_of_segment(3), foreign[2])
+
+    expect refusal_of("export copy") == "weave: the copy isn't ready\n"
+    _ = output_of("capture live copy")
+    expect_exact_copy()
+  })
+}
+
+fn without_id(sealed: [u8]) -> List<u8> {
+  segment = unseal(sealed) else panic("it's sound")
+  seal.close(bytes.encode(Segment { ..segment, copy_id: none }))
+}
+
+test "a copy from before segments had ids carries on, and still refuses a stray segment" {
+  with_six_rows(() => {
+    _ = output_of("capture live copy")
+    write_file(path_of_segment(1), without_id(segment_bytes(1)))
+    expect output_of("status copy") == "ready at position 8, with 6 rows\n"
+
+    if each(false, true) {
+      write_file(path_of_segment(2), without_id(foreign_segments()[0]))
+      expect refusal_of("export copy") == "weave: the copy isn't ready\n"
+    } else {
+      _ = output_of("delete live 10")
+      expect output_of("capture live copy") == "ready at position 9, with 5 rows\n"
+      expect_exact_copy()
+    }
   })
 }
 

@@ -11,7 +11,13 @@ pub type News =
   | copied(chunk: Chunk)      // These are the range's rows at the end of the span.
   | suspect(range: KeyRange)  // The range isn't covered until it's copied again.
 
-pub data Segment { span: Span, news: News, next_chunk_size: ChunkSize? = none }
+pub data Segment {
+  span: Span,
+  news: News,
+  next_chunk_size: ChunkSize? = none,
+  copy_id: Int? = none,  // A random number for each copy. Earlier versions didn't save one.
+}
+
 pub Segment is Bytes { is_saved = true }
 
 pub spec fn Segment.is_true_to(self, log: [Entry]) -> Bool {
