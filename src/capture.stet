@@ -42,24 +42,30 @@ pub fn Engine.new(take log: ChangeLog, take files: SegmentFiles, options: Option
 // suspect range is sealed as such first, so that it's still owed if this run is killed.
 pub fn Engine.capture(edit self, suspect: KeyRange?) {
   _turn = @files.take_turn()
-  cursor = @files.replica.cursor
-  @log.check_continues(cursor)
-  if suspect is some(range) {
-    // If the source can't be read, the copy may have the only rows that are left, so it keeps them.
-    @table.refresh(@log)
-    @files.append(Segment {
-      span: Span { from: cursor, to: cursor, entries: [] },
-      news: :suspect(range),
-    })
-  }
-
-  @follow_log()
+  if suspect is some(range) { @seal_suspect(range) }
 
   var count = 0
-  while @files.replica.pending.ranges.first() is some(wanted) and count != @options.chunks {
-    @copy_chunk(wanted)
-    count += 1
+  loop {
+    @log.check_continues(@files.replica.cursor)
+    @follow_log()
+    while @files.replica.pending.ranges.first() is some(wanted) and count != @options.chunks {
+      @copy_chunk(wanted)
+      count += 1
+    }
+
+    // What this run goes on to report has to be true of the files, and not just of its memory.
+    if not @files.reread_if_changed() { break }
   }
+}
+
+fn Engine.seal_suspect(edit self, range: KeyRange) {
+  cursor = @files.replica.cursor
+  @log.check_continues(cursor)
+
+  // If the source can't be read, the copy may have the only rows that are left, so it keeps them.
+  @table.refresh(@log)
+  span = Span { from: cursor, to: cursor, entries: [] }
+  @files.append(Segment { span, news: :suspect(range) })
 }
 
 fn Engine.follow_log(edit self) {

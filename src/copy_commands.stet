@@ -27,9 +27,13 @@ fn drive(take engine: Engine, suspect: KeyRange?, follow: Duration?) {
 
   pause = follow else return
   while tasks.sleep(pause) is :woke {
-    reported = engine.files.last_number
+    (reported, losses) = (summary(engine.files.replica), engine.files.losses)
     engine.capture(none)
-    if engine.files.last_number != reported { Console.print(summary(engine.files.replica)) }
+    if engine.files.losses != losses {
+      print_state(engine.files)
+    } else if summary(engine.files.replica) != reported {
+      Console.print(summary(engine.files.replica))
+    }
   }
 }
 

@@ -10,7 +10,8 @@ import ./segments { Segment }
 
 pub type SegmentFiles {
   folder: Path,
-  copy_id: Int? = none,  // That of the first segment that was believed and has one.
+  seen: Map<Size, io.Stat> = Map(),  // Each segment's file, as it was when it was read or sealed.
+  copy_id: Int? = none,              // That of the first segment that was believed and has one.
   pub readonly last_number: Size = 0,
   pub readonly replica: Replica = Replica.new(),
   pub readonly chunk_size: ChunkSize? = none,  // What the latest chunk chose for the next.
@@ -39,9 +40,12 @@ pub fn create(copy_folder: Path) { io.make_folders("{copy_folder}/segments") }
 pub fn open(copy_folder: Path) -> SegmentFiles {
   folder: Path = "{copy_folder}/segments"
   if not io.exists(folder) { fail error.other("{copy_folder} isn't a copy") }
+  read_all(folder)
+}
 
+fn read_all(folder: Path) -> SegmentFiles {
   var files = SegmentFiles { folder }
-  numbers = io.list_names(folder).filter_map(name => number_of(name)).sorted()
+  numbers = numbers_in(folder)
   files.read_new_segments()
 
   // A listing can miss a file that's being added, so it's only used to find the far side of a gap.
@@ -78,7 +82,19 @@ pub fn SegmentFiles.append(edit self, take segment: Segment) {
   segment.copy_id = @copy_id else Random.below(Int.max_value())
   io.save_new(@path_of(@last_number + 1), seal.close(bytes.encode(segment)))
   @absorb(segment)
+  @seen[@last_number] = io.open(@path_of(@last_number)).stat()
 }
+
+// Starts over, and returns true, if a segment's file has been changed, removed or added behind this
+// run's back. To stay cheap, it goes by each file's size, time and identity. Call it during a turn.
+pub fn SegmentFiles.reread_if_changed(edit self) -> Bool {
+  is_same = numbers_in(@folder).all(number => @seen.has(number) or @stat_of(number) is none)
+    and @seen.all((number, stat) => @stat_of(number) == stat)
+  if not is_same { self = read_all(@folder) }
+  not is_same
+}
+
+fn SegmentFiles.stat_of(self, number: Size) -> io.Stat? { io.stat(@path_of(number)) }
 
 fn SegmentFiles.absorb(edit self, segment: Segment) {
   @last_number += 1
@@ -89,8 +105,10 @@ fn SegmentFiles.absorb(edit self, segment: Segment) {
 
 fn SegmentFiles.read_new_segments(edit self) {
   loop {
-    sealed = io.read(@path_of(@last_number + 1)) catch io.Error { reason: :missing, .. } { break }
-    @take_in(unseal(sealed))
+    file = io.open(@path_of(@last_number + 1)) catch io.Error { reason: :missing, .. } { break }
+    stat = file.stat()  // This comes first, so that a change just after the read isn't missed.
+    @take_in(unseal(file.read_all()))
+    @seen[@last_number] = stat
   }
 
   // A run that failed may have left its last segment's name unsynced, and a power cut mustn't take
@@ -125,9 +143,13 @@ fn unseal(sealed: [u8]) -> Segment? { bytes.try_decode<Segment>(try seal.open(se
 
 fn SegmentFiles.path_of(self, number: Size) -> Path { "{@folder}/{name_of(number)}" }
 
+fn numbers_in(folder: Path) -> List<Size> {
+  io.list_names(folder).filter_map(name => number_of(name)).sorted()
+}
+
 fn name_of(number: Size) -> Text { "{number.zero_pad(8)}.seg" }
 
 fn number_of(name: Str) -> Size? {
   number = try Size.of(try name.cut('.').0.parse_digits(10))
-  if name == name_of(number) { number } else { none }
+  if number >= 1 and name == name_of(number) { number } else { none }
 }

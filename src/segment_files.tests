@@ -1,5 +1,7 @@
-import server/scenarios { read_file_bytes, remove_file, run_command, write_file }
-import ./helpers { expect_exact_copy, output_of, refusal_of, with_six_rows }
+import server/scenarios {
+  read_file_bytes, remove_file, run_command, start_command, wait, write_file,
+}
+import ./helpers { damage, expect_exact_copy, output_of, refusal_of, with_six_rows }
 
 with scenarios
 
@@ -156,7 +158,66 @@ test "a copy from before segments had ids carries on, and still refuses a stray 
 
 test "other files beside the segments are left out" {
   with_four_segments(() => {
-    for name in ["notes", "7.seg", "00000007.seg.bak"] { write_file("copy/segments/{name}", "x") }
-    expect output_of("status copy") == "ready at position 13, with 5 rows\n"
+    for name in ["notes", "7.seg", "00000000.seg", "00000007.seg.bak"] {
+      write_file("copy/segments/{name}", "x")
+    }
+
+    expect output_of(each("status copy", "capture live copy"))
+      == "ready at position 13, with 5 rows\n"
+  })
+}
+
+test "a follower reports damage to an old segment, and isn't ready until it has made up for it" {
+  with_six_rows(() => {
+    follower = start_command("capture live copy --follow 1m")
+    wait(10s)
+    damage(path_of_segment(1))
+    _ = output_of("put live 15 bed ward new")
+    wait(5m)
+    follower.signal(:kill)
+    expect follower.stdout() == """
+      chunk 0..end: 6 read, 0 collided
+      ready at position 8, with 6 rows
+      chunk 0..end: 7 read, 0 collided
+      ready at position 11, with 7 rows
+      segment 1 is damaged, so only later chunks count
+
+      """
+    expect_exact_copy()
+  })
+}
+
+type Mishap = damage | removal | repeat | stray
+
+test "whatever happens to a segment, what a follower says next is what status says" {
+  with_four_segments(() => {
+    may_copy = each(true, false)
+    follower =
+      start_command("capture live copy --follow 1m --chunks {if may_copy { 9 } else { 0 }}")
+    wait(10s)
+
+    number = each(1..=4)
+    match each(Mishap.all) {
+      :damage => damage(path_of_segment(number))
+      :removal => remove_file(path_of_segment(number))
+      :repeat => write_file(path_of_segment(number + 1), segment_bytes(number))
+      :stray => write_file(path_of_segment(9), segment_bytes(number))
+    }
+
+    _ = output_of("put live 15 bed ward new")
+    wait(1m)
+    follower.signal(:kill)
+    expect follower.stdout().ends_with("\n" + output_of("status copy"))
+    if may_copy { expect_exact_copy() }
+  })
+}
+
+test "a long capture makes up for a segment that's damaged while it runs" {
+  with_six_rows(() => {
+    capture = start_command("capture live copy --max-chunk 2 --row-time 1m")
+    wait(3m)
+    damage(path_of_segment(1))
+    expect capture.wait_for_exit(1h) == 0
+    expect_exact_copy()
   })
 }
