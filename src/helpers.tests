@@ -45,5 +45,20 @@ pub fn expect_exact_copy(folder: Str = "copy") {
   exported = run_command("export {folder}")
   expect exported.exit_code == 0
   stated = exported.stderr.strip_prefix("ready at position ") else panic("it states no position")
-  expect exported.stdout == output_of("dump live --at {stated.cut(',').0}")
+  position = stated.cut(',').0.to_int() else panic("a position is a number")
+  expect exported.stdout == output_of("dump live --at {position}")
+  expect exported.stdout == replayed(output_of("log live"), position)
+}
+
+// The rows after that many entries of a printed log. `export` and `dump` share their replay and
+// their printing of rows, and this uses neither. No cell may have a line break.
+fn replayed(log: Str, position: Int) -> Text {
+  var lines = Map<Int, Text>()
+  for line in log.lines()[1..=position] {
+    [_, kind, key, ..] = line.split(',').list() else panic("an entry has six cells")
+    number = key.to_int() else continue
+    lines[number] = if kind == "put" { "{line.cut_text(",put,").1 else ""}\n" } else { "" }
+  }
+
+  "key,name,location,status\n" + lines.keys().sorted().map(number => lines[number]).join("")
 }
