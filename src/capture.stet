@@ -72,15 +72,15 @@ fn Engine.follow_log(edit self) {
   var from = @files.replica.cursor, entries = List<Entry>()
   if not @files.replica.has_begun() { return }
 
-  head = @log.durable_head()
-  @log.each_batch(copy from, head, (batch, to) => {
+  var reader = @log.reader(from, @log.durable_head())
+  while reader.next() is some(batch) {
     entries.extend(batch)
-    if to == head or to.offset - from.offset >= backlog_piece_bytes {
-      span = Span { from, to, entries: replace(edit entries, []) }
+    if reader.at == reader.to or reader.at.offset - from.offset >= backlog_piece_bytes {
+      span = Span { from, to: reader.at, entries: replace(edit entries, []) }
       @files.append(Segment { span, news: :nothing })
-      from = to
+      from = reader.at
     }
-  })
+  }
 }
 
 fn Engine.copy_chunk(edit self, wanted: KeyRange) {

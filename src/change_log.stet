@@ -98,24 +98,26 @@ fn ChangeLog.take_turn(self) -> io.Appender {
   io.open_appender("{@folder}/log")
 }
 
-// Passes on each batch between two cursors, with the cursor that follows it.
-pub fn ChangeLog.each_batch<E>(self, from: Cursor, to: Cursor, visit: fn([Entry], Cursor) fails E) {
-  file = io.open("{@folder}/log")
-  var at = from
-  while at.offset < to.offset {
-    (batch, next) = read_frame(file, at, to.offset) else fail damaged("{@folder}/log")
-    visit(batch.entries, next)
-    at = next
-  }
+// Reads the batches between two cursors. `at` is the cursor after the latest one.
+pub type BatchReader { path: Path, file: io.File, pub readonly at: Cursor, pub readonly to: Cursor }
 
-  if at != to { fail damaged("{@folder}/log") }
+pub fn ChangeLog.reader(self, from: Cursor, to: Cursor) -> BatchReader {
+  path: Path = "{@folder}/log"
+  BatchReader { file: io.open(path), path, at: from, to }
+}
+
+pub fn BatchReader.next(edit self) -> List<Entry>? {
+  if @at == @to { return none }
+  (batch, end) = read_frame(@file, @at, @to.offset) else fail damaged(@path)
+  @at = end
+  batch.entries
 }
 
 pub fn ChangeLog.read_span(self, from: Cursor, to: Cursor) -> Span {
   claim if succeeds { result.from == from and result.to == to }
 
-  var entries = List<Entry>()
-  @each_batch(from, to, (batch, _) => entries.extend(batch))
+  var reader = @reader(from, to), entries = List<Entry>()
+  while reader.next() is some(batch) { entries.extend(batch) }
   Span { from, to, entries }
 }
 
@@ -124,11 +126,11 @@ pub fn ChangeLog.inventory_at(self, position: Size) -> Inventory {
   head = @head()
   if position > head.position { fail error.other("the log ends at position {head.position}") }
 
-  var inventory = Inventory.new()
-  @each_batch(Cursor {}, head, (entries, end) => {
-    start = end.position - entries.size
-    if start < position { inventory.apply(entries.first_items(position - start)) }
-  })
+  var reader = @reader(Cursor {}, head), inventory = Inventory.new()
+  while reader.next() is some(batch) {
+    start = reader.at.position - batch.size
+    if start < position { inventory.apply(batch.first_items(position - start)) }
+  }
 
   inventory
 }

@@ -11,10 +11,11 @@ pub type LiveTable { inventory: Inventory = Inventory.new(), applied: Cursor = C
 pub fn LiveTable.new() -> LiveTable { LiveTable {} }
 
 pub fn LiveTable.refresh(edit self, log: ChangeLog) {
-  log.each_batch(copy @applied, log.head(), (entries, end) => {
-    @inventory.apply(entries)
-    @applied = end
-  })
+  var reader = log.reader(@applied, log.head())
+  while reader.next() is some(batch) {
+    @inventory.apply(batch)
+    @applied = reader.at
+  }
 }
 
 // Like a query of a real database, this sees all that was committed before the call, holds up no

@@ -25,11 +25,11 @@ pub fn print_log(source: Path) {
   log = change_log.open(source)
   io.with_stdout(print => {
     print("position,entry,key,name,location,status\n")
-    log.each_batch(Cursor {}, log.head(), (entries, end) => {
-      for index, entry in entries {
-        print(log_line(end.position - entries.size + index + 1, entry))
-      }
-    })
+    var reader = log.reader(Cursor {}, log.head())
+    while reader.next() is some(batch) {
+      start = reader.at.position - batch.size
+      for index, entry in batch { print(log_line(start + index + 1, entry)) }
+    }
   })
 }
 
