@@ -14,6 +14,17 @@ import ./seal
 
 pub type ChangeLog { folder: Path }
 
+// This is all that the proofs assume of the source's files: each frame that has passed its checksum
+// so far held the entries that `log` has at that place.
+pub spec fn reads_back_as(log: [Entry]) -> Bool {
+  every read_frame(_, at, _) returned frame {
+    if frame is some((batch, _)) {
+      end = at.position + batch.entries.size
+      end <= log.size and batch.entries == log[at.position..end]
+    }
+  }
+}
+
 // Does nothing to a source that has never had a commit, so an init that failed can be repeated.
 pub fn create(folder: Path) {
   // A head that outlives its log is the only sign that there were ever any rows.
@@ -107,6 +118,14 @@ pub fn ChangeLog.reader(self, from: Cursor, to: Cursor) -> BatchReader {
 }
 
 pub fn BatchReader.next(edit self) -> List<Entry>? {
+  claim @to == old @to
+  claim if succeeds and result is none { @at == old @at and @at == @to }
+  claim every log: List<Entry> {
+    if succeeds and result is some(batch) and reads_back_as(log) {
+      old @at.position <= @at.position <= log.size and batch == log[old @at.position..@at.position]
+    }
+  }
+
   if @at == @to { return none }
   (batch, end) = read_frame(@file, @at, @to.offset) else fail damaged(@path)
   @at = end
@@ -115,19 +134,43 @@ pub fn BatchReader.next(edit self) -> List<Entry>? {
 
 pub fn ChangeLog.read_span(self, from: Cursor, to: Cursor) -> Span {
   claim if succeeds { result.from == from and result.to == to }
+  claim every log: List<Entry> {
+    if succeeds and reads_back_as(log) and from.position <= log.size { result.is_part_of(log) }
+  }
 
   var reader = @reader(from, to), entries = List<Entry>()
-  while reader.next() is some(batch) { entries.extend(batch) }
+  while reader.next() is some(batch) {
+    invariant reader.to == to
+    invariant every log: List<Entry> {
+      if reads_back_as(log) and from.position <= log.size {
+        Span { from, to: reader.at, entries }.is_part_of(log)
+      }
+    }
+
+    entries.extend(batch)
+  }
+
   Span { from, to, entries }
 }
 
 // The source's table as it was after that many entries.
 pub fn ChangeLog.inventory_at(self, position: Size) -> Inventory {
+  claim every log: List<Entry> {
+    if succeeds and reads_back_as(log) { result.is_source_at(log, position) }
+  }
+
   head = @head()
   if position > head.position { fail error.other("the log ends at position {head.position}") }
 
   var reader = @reader(Cursor {}, head), inventory = Inventory.new()
   while reader.next() is some(batch) {
+    invariant reader.to == head
+    invariant every log: List<Entry> {
+      if reads_back_as(log) {
+        inventory.is_source_at(log, min(reader.at.position, position))
+      }
+    }
+
     start = reader.at.position - batch.size
     if start < position { inventory.apply(batch.first_items(position - start)) }
   }

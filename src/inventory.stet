@@ -1,11 +1,17 @@
 // A table of rows in key order. The source and the copy each have one.
 import sorted { SortedMap }
 import ./chunks { Chunk }
-import ./entries { Entry, Item, row_after }
+import ./entries { Entry, Item, replay_catches_up, row_after, source_row }
 import ./keys { AssetKey, KeyRange }
 
 pub type Inventory { pub readonly rows: SortedMap<AssetKey, Item> }
   claim @rows.is_valid()
+
+// It has exactly the rows that the source had when its log was `position` entries long.
+pub spec fn Inventory.is_source_at(self, log: [Entry], position: Int) -> Bool {
+  0 <= position <= log.size
+    and every key: AssetKey { @rows.get(key) == source_row(log, position, key) }
+}
 
 pub fn Inventory.new() -> Inventory {
   claim every key: AssetKey { result.rows.get(key) is none }
@@ -16,6 +22,25 @@ pub fn Inventory.new() -> Inventory {
 pub fn Inventory.apply(edit self, entries: [Entry]) {
   claim every key: AssetKey {
     @rows.get(key) == row_after((old @rows).get(key), key, entries)
+  }
+
+  claim every log: List<Entry> {
+    every from in 0..=log.size - entries.size {
+      if (old self).is_source_at(log, from) and entries == log[from..from + entries.size] {
+        @is_source_at(log, from + entries.size)
+      }
+    }
+  }
+
+  prove every log: List<Entry> {
+    every from in 0..=log.size - entries.size {
+      every key: AssetKey {
+        row_after(source_row(log, from, key), key, log[from..from + entries.size])
+          == source_row(log, from + entries.size, key)
+      }
+    }
+  } by {
+    replay_catches_up(log, from, from, from + entries.size, key)
   }
 
   spec before = @rows

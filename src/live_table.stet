@@ -1,18 +1,38 @@
 // The built-in source's live table, which is its change log replayed in memory.
 import error
-import ./change_log { ChangeLog }
+import ./change_log { ChangeLog, reads_back_as }
 import ./chunks { Chunk }
-import ./entries { Cursor }
+import ./entries { Cursor, Entry }
 import ./inventory { Inventory }
 import ./keys { KeyRange }
 
 pub type LiveTable { inventory: Inventory = Inventory.new(), applied: Cursor = Cursor {} }
 
-pub fn LiveTable.new() -> LiveTable { LiveTable {} }
+pub spec fn LiveTable.position(self) -> Int { @applied.position }
 
-pub fn LiveTable.refresh(edit self, log: ChangeLog) {
-  var reader = log.reader(@applied, log.head())
+pub spec fn LiveTable.agrees_with(self, log: [Entry]) -> Bool {
+  @inventory.is_source_at(log, @applied.position)
+}
+
+pub fn LiveTable.new() -> LiveTable {
+  claim every log: List<Entry> { result.agrees_with(log) }
+
+  LiveTable {}
+}
+
+pub fn LiveTable.refresh(edit self, source: ChangeLog) {
+  claim every log: List<Entry> {
+    if succeeds and reads_back_as(log) and (old self).agrees_with(log) { @agrees_with(log) }
+  }
+
+  spec before = self
+  var reader = source.reader(@applied, source.head())
   while reader.next() is some(batch) {
+    invariant reader.at == @applied
+    invariant every log: List<Entry> {
+      if reads_back_as(log) and before.agrees_with(log) { @agrees_with(log) }
+    }
+
     @inventory.apply(batch)
     @applied = reader.at
   }
@@ -20,15 +40,30 @@ pub fn LiveTable.refresh(edit self, log: ChangeLog) {
 
 // Like a query of a real database, this sees all that was committed before the call, holds up no
 // writer, and doesn't say what log position it saw.
-pub fn LiveTable.read_chunk(edit self, log: ChangeLog, wanted: KeyRange, max_rows: Int) -> Chunk {
-  @refresh(log)
+pub fn LiveTable.read_chunk(
+  edit self,
+  source: ChangeLog,
+  wanted: KeyRange,
+  max_rows: Int,
+) -> Chunk {
+  claim if succeeds { result.range.first == wanted.first }
+  claim every log: List<Entry> {
+    if succeeds and reads_back_as(log) and (old self).agrees_with(log) {
+      @agrees_with(log) and result.is_exact_at(log, @position())
+    }
+  }
+
+  @refresh(source)
   @inventory.read_chunk(wanted, max_rows)
 }
 
 // Refuses the latest read unless it saw the log as it was somewhere between the two markers. It
 // may not have, if the source was restored from a backup meanwhile.
-pub fn LiveTable.check_read_between(self, log: ChangeLog, low: Cursor, high: Cursor) {
-  if not (low.position <= @applied.position <= high.position and log.has(@applied)) {
+pub fn LiveTable.check_read_between(self, source: ChangeLog, low: Cursor, high: Cursor) {
+  claim if succeeds { low.position <= @position() <= high.position }
+  claim if succeeds { ChangeLog.has(cursor: @applied) returned true }
+
+  if not (low.position <= @applied.position <= high.position and source.has(@applied)) {
     fail error.other("the source's history changed while a chunk was being read")
   }
 }
