@@ -34,8 +34,12 @@ pub fn Replica.has_begun(self) -> Bool { @cursor.position > 0 }
 
 // A copy never goes back in the log, and only skips ahead while it has no rows to go stale.
 pub fn Replica.can_follow(self, span: Span) -> Bool {
+  claim if result { @cursor.position <= span.from.position <= span.to.position }
+  claim if span.from == @cursor and span.from.position <= span.to.position { result }
+
   has_no_rows = not @has_begun() or @pending.ranges == [all_keys]
-  span.from == @cursor or (span.from.position > @cursor.position and has_no_rows)
+  starts_right = span.from == @cursor or (span.from.position > @cursor.position and has_no_rows)
+  starts_right and span.from.position <= span.to.position
 }
 
 pub fn Replica.is_ready(self) -> Bool {

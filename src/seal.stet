@@ -2,6 +2,8 @@
 import crc
 
 pub fn close(take contents: List<u8>) -> List<u8> {
+  claim open(result) is some(opened) and opened == old contents
+
   checksum = crc.crc64(seed, contents)
   contents.put_le64(checksum)
   contents

@@ -3,6 +3,8 @@
 import bytes
 import error
 import io
+import ./entries { Entry }
+import ./keys { AssetKey }
 import ./pacing { ChunkSize }
 import ./replica { Replica }
 import ./seal
@@ -16,6 +18,21 @@ pub type SegmentFiles {
   pub readonly replica: Replica = Replica.new(),
   pub readonly chunk_size: ChunkSize? = none,  // What the latest chunk chose for the next.
   pub readonly losses: List<Loss> = [],
+  pub readonly believed: ProofOnly<List<Segment>> = proof_only([]),
+}
+  // The segments that count are just those after the latest loss, with no number passed over.
+  claim @believed.size == @last_number - (@losses.last()?.last else 0)
+  // So a loss uncovers all that came before it: only one of their chunks can cover a key.
+  claim every key: AssetKey {
+    @replica.pending.has(key) or any segment in @believed { segment.covers(key) }
+  }
+  claim every log: List<Entry> {
+    if every segment in @believed { segment.is_true_to(log) } { @replica.agrees_with(log) }
+  }
+
+// Each segment that counts says what's true of the log.
+pub spec fn SegmentFiles.is_true_to(self, log: [Entry]) -> Bool {
+  every segment in @believed { segment.is_true_to(log) }
 }
 
 pub table Fault | words: Str {
@@ -79,8 +96,23 @@ fn wait_for_lock(folder: Path) -> io.Lock {
 pub fn SegmentFiles.append(edit self, take segment: Segment) {
   require @replica.can_follow(segment.span)
 
+  // The next file gets this very segment, and it only counts once that has been saved.
+  claim before io.save_new(path, sealed, _) {
+    path == (old self).path_of(old @last_number + 1) and any seal_up(stamped) returned closed {
+      closed == sealed and identical(stamped, Segment { ..segment, copy_id: stamped.copy_id })
+    }
+  }
+
+  claim before SegmentFiles.absorb(_, stamped) {
+    io.save_new returned _ and any seal_up(closed) returned _ { identical(closed, stamped) }
+  }
+
+  claim if succeeds {
+    @last_number == old @last_number + 1 and @replica.cursor == segment.span.to
+  }
+
   segment.copy_id = @copy_id else Random.below(Int.max_value())
-  io.save_new(@path_of(@last_number + 1), seal.close(bytes.encode(segment)))
+  io.save_new(@path_of(@last_number + 1), seal_up(segment))
   @absorb(segment)
   @seen[@last_number] = io.open(@path_of(@last_number)).stat()
 }
@@ -100,10 +132,17 @@ fn SegmentFiles.absorb(edit self, segment: Segment) {
   @last_number += 1
   @copy_id = segment.copy_id
   @replica.apply(segment)
+  @believed = proof_only(@believed + [segment])
   @chunk_size = segment.next_chunk_size else @chunk_size
 }
 
 fn SegmentFiles.read_new_segments(edit self) {
+  // Nothing is believed but what came out of a sound seal.
+  claim never uses SegmentFiles.absorb except [SegmentFiles.take_in]
+  claim before SegmentFiles.take_in(_, unsealed) {
+    last unseal returned segment and identical(segment, unsealed)
+  }
+
   loop {
     file = io.open(@path_of(@last_number + 1)) catch io.Error { reason: :missing, .. } { break }
     stat = file.stat()  // This comes first, so that a change just after the read isn't missed.
@@ -118,6 +157,18 @@ fn SegmentFiles.read_new_segments(edit self) {
 
 // Believes the next segment or sets it aside. It's none if its seal was broken.
 fn SegmentFiles.take_in(edit self, unsealed: Segment?) {
+  claim @last_number == old @last_number + 1
+  claim if unsealed is some(segment)
+      and (old @copy_id is none or old @copy_id == segment.copy_id)
+      and (old @replica).can_follow(segment.span) {
+    identical(@believed, old @believed + [segment]) and @copy_id == segment.copy_id
+  } else {
+    @believed.size == 0 and @copy_id == old @copy_id and @losses.size == old @losses.size + 1
+  }
+
+  // Whatever the file holds, it doesn't take the copy back to an earlier position.
+  claim @replica.cursor.position >= old @replica.cursor.position
+
   number = @last_number + 1
   match unsealed {
     none => @lose_through(number, :damaged)
@@ -134,12 +185,26 @@ fn SegmentFiles.is_foreign(self, segment: Segment) -> Bool {
 
 // A lost segment could have changed any row, so only the chunks that come after it count.
 fn SegmentFiles.lose_through(edit self, number: Size, fault: Fault) {
+  claim @last_number == number
+  claim every key: AssetKey { @replica.pending.has(key) }
+
   @losses.push(Loss { first: @last_number + 1, last: number, fault })
   @last_number = number
   @replica.forget_rows()
+  @believed = proof_only([])
 }
 
-fn unseal(sealed: [u8]) -> Segment? { bytes.try_decode<Segment>(try seal.open(sealed)) }
+fn seal_up(segment: Segment) -> List<u8> {
+  claim unseal(result) == segment
+
+  seal.close(bytes.encode(segment))
+}
+
+fn unseal(sealed: [u8]) -> Segment? {
+  claim if seal.open(sealed) is none { result is none }
+
+  bytes.try_decode<Segment>(try seal.open(sealed))
+}
 
 fn SegmentFiles.path_of(self, number: Size) -> Path { "{@folder}/{name_of(number)}" }
 

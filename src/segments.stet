@@ -24,6 +24,10 @@ pub spec fn Segment.is_true_to(self, log: [Entry]) -> Bool {
   @span.is_part_of(log) and if @news is :copied(chunk) { chunk.is_exact_at(log, @span.to.position) }
 }
 
+pub spec fn Segment.covers(self, key: AssetKey) -> Bool {
+  @news is :copied(chunk) and chunk.range.has(key)
+}
+
 // The segment for a chunk that was read after the marker at `low`, and before the one that ends the
 // span.
 pub fn woven(take span: Span, low: Size, take chunk: Chunk) -> Segment {
