@@ -1,10 +1,10 @@
 // The engine, which weaves chunks of the source's table into its log, and seals the result.
 import cli
 import tasks
-import ./change_log { ChangeLog }
+import ./change_log { ChangeLog, reads_back_as }
 import ./chunks
 import ./entries { Entry, Span }
-import ./keys { KeyRange }
+import ./keys { AssetKey, KeyRange }
 import ./live_table { LiveTable }
 import ./pacing { Bounds, ChunkSize }
 import ./segment_files { SegmentFiles }
@@ -34,21 +34,51 @@ pub type Engine {
   options: Options,
 }
 
+// Its table is that history replayed up to some position.
+pub spec fn Engine.reads_from(self, history: [Entry]) -> Bool { @table.agrees_with(history) }
+
+// The segment is true of any log that fits what has been read, and that reaches the segment's
+// start.
+spec fn Engine.may_seal(self, segment: Segment) -> Bool {
+  every log: List<Entry> {
+    if reads_back_as(log) and @reads_from(log) and segment.span.from.position <= log.size {
+      segment.is_true_to(log)
+    }
+  }
+}
+
 pub fn Engine.new(take log: ChangeLog, take files: SegmentFiles, options: Options) -> Engine {
+  claim every history: List<Entry> { result.reads_from(history) }
+
   Engine { log, table: LiveTable.new(), files, options }
 }
 
 // Brings the copy up to date with the log, and then copies each range that isn't covered. A
 // suspect range is sealed as such first, so that it's still owed if this run is killed.
 pub fn Engine.capture(edit self, suspect: KeyRange?) {
+  claim before SegmentFiles.append(_, segment) { (old self).may_seal(segment) }
+
+  claim every log: List<Entry> {
+    if succeeds and reads_back_as(log) and (old self).reads_from(log) { @reads_from(log) }
+  }
+
+  spec before = self
   _turn = @files.take_turn()
   if suspect is some(range) { @seal_suspect(range) }
 
   var count = 0
   loop {
+    invariant every log: List<Entry> {
+      if reads_back_as(log) and before.reads_from(log) { @reads_from(log) }
+    }
+
     @log.check_continues(@files.replica.cursor)
     @follow_log()
     while @files.replica.pending.ranges.first() is some(wanted) and count != @options.chunks {
+      invariant every log: List<Entry> {
+        if reads_back_as(log) and before.reads_from(log) { @reads_from(log) }
+      }
+
       @copy_chunk(wanted)
       count += 1
     }
@@ -69,11 +99,39 @@ fn Engine.seal_suspect(edit self, range: KeyRange) {
 }
 
 fn Engine.follow_log(edit self) {
+  claim identical(@table, old @table)
+  claim before SegmentFiles.append(_, segment) {
+    every log: List<Entry> {
+      if reads_back_as(log) { segment.is_true_to(log) }
+    }
+  }
+
+  // None of the backlog is left out, and no key is uncovered by a skip.
+  claim if succeeds and (old @files).replica.has_begun() {
+    last ChangeLog.durable_head returned head and @files.replica.cursor == head
+  }
+
+  claim every key: AssetKey {
+    if succeeds {
+      @files.replica.pending.has(key) == (old @files).replica.pending.has(key)
+    }
+  }
+
+  spec pending = @files.replica.pending
   var from = @files.replica.cursor, entries = List<Entry>()
   if not @files.replica.has_begun() { return }
 
   var reader = @log.reader(from, @log.durable_head())
   while reader.next() is some(batch) {
+    invariant last ChangeLog.durable_head returned head and reader.to == head
+    invariant from == @files.replica.cursor and (reader.at != reader.to or from == reader.to)
+    invariant every key: AssetKey { @files.replica.pending.has(key) == pending.has(key) }
+    invariant every log: List<Entry> {
+      if reads_back_as(log) and reader.at.position <= log.size {
+        Span { from, to: reader.at, entries }.is_part_of(log)
+      }
+    }
+
     entries.extend(batch)
     if reader.at == reader.to or reader.at.offset - from.offset >= backlog_piece_bytes {
       span = Span { from, to: reader.at, entries: replace(edit entries, []) }
@@ -101,6 +159,25 @@ fn Engine.copy_chunk(edit self, wanted: KeyRange) {
         marker == [Entry.high_marker] and end == span.to
       })
   }
+
+  claim before SegmentFiles.append(_, segment) { (old self).may_seal(segment) }
+
+  claim every log: List<Entry> {
+    if succeeds and reads_back_as(log) and (old self).reads_from(log) { @reads_from(log) }
+  }
+
+  // What's woven is the chunk that was read, and what's sealed is the segment that was woven.
+  claim before segments.woven(_, _, chunk) {
+    last LiveTable.read_chunk returned found and identical(found, chunk)
+  }
+
+  claim before SegmentFiles.append(_, segment) {
+    last segments.woven returned woven
+      and identical(segment, Segment { ..woven, next_chunk_size: segment.next_chunk_size })
+  }
+
+  // Each chunk makes progress.
+  claim if succeeds { not @files.replica.pending.has(wanted.first) }
 
   bounds = @options.bounds()
   size = bounds.size_to_use(@files.chunk_size)

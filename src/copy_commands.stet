@@ -3,7 +3,8 @@ import error
 import io
 import tasks
 import ./capture { Engine }
-import ./change_log
+import ./change_log { reads_back_as }
+import ./entries { Entry }
 import ./keys { KeyRange }
 import ./replica { Replica }
 import ./segment_files { SegmentFiles }
@@ -22,11 +23,17 @@ pub fn recopy(source: Path, copy_folder: Path, range: KeyRange, options: capture
 
 // A run that follows the source gives up its turn during each pause, so a recopy can come between.
 fn drive(take engine: Engine, suspect: KeyRange?, follow: Duration?) {
+  proved require every log: List<Entry> { engine.reads_from(log) }
+
   engine.capture(suspect)
   print_state(engine.files)
 
   pause = follow else return
   while tasks.sleep(pause) is :woke {
+    invariant every log: List<Entry> {
+      if reads_back_as(log) { engine.reads_from(log) }
+    }
+
     (reported, losses) = (summary(engine.files.replica), engine.files.losses)
     engine.capture(none)
     if engine.files.losses != losses {

@@ -5,8 +5,9 @@ import ./capture
 import ./change_log
 import ./churn
 import ./copy_commands
-import ./entries { Item }
+import ./entries { Entry, Item }
 import ./keys { AssetKey, KeyRange }
+import ./segment_files { SegmentFiles }
 import ./source_commands
 
 // Copies an equipment inventory while it goes on changing.
@@ -53,6 +54,18 @@ claim never uses files except [
   change_log.create,
   change_log.ChangeLog.append,
 ]
+
+// Whichever command seals it, a segment holds just what the log has in its span, and its chunk has
+// the range's exact rows at the span's end.
+claim never uses io.save_new except [SegmentFiles.append]
+
+claim before SegmentFiles.append(_, segment) {
+  every log: List<Entry> {
+    if change_log.reads_back_as(log) and segment.span.from.position <= log.size {
+      segment.is_true_to(log)
+    }
+  }
+}
 
 fn run(command: Command) {
   match command {
