@@ -62,6 +62,12 @@ pub fn Engine.capture(edit self, suspect: KeyRange?) {
     if succeeds and reads_back_as(log) and (old self).reads_from(log) { @reads_from(log) }
   }
 
+  // The files were last found as this run remembers them, and nothing has been sealed since.
+  claim if succeeds { last SegmentFiles.reread_if_changed returned false }
+  claim if succeeds {
+    after SegmentFiles.append returned _ { SegmentFiles.reread_if_changed returned false }
+  }
+
   spec before = self
   _turn = @files.take_turn()
   if suspect is some(range) { @seal_suspect(range) }

@@ -34,12 +34,12 @@ fn drive(take engine: Engine, suspect: KeyRange?, follow: Duration?) {
       if reads_back_as(log) { engine.reads_from(log) }
     }
 
-    (reported, losses) = (summary(engine.files.replica), engine.files.losses)
+    (reported, losses) = (summary(engine.files), engine.files.losses)
     engine.capture(none)
     if engine.files.losses != losses {
       print_state(engine.files)
-    } else if summary(engine.files.replica) != reported {
-      Console.print(summary(engine.files.replica))
+    } else if summary(engine.files) != reported {
+      Console.print(summary(engine.files))
     }
   }
 }
@@ -51,10 +51,22 @@ pub fn export_rows(copy_folder: Path) {
     any Replica.is_ready(replica) returned true { identical(replica.inventory, rows) }
   }
 
+  // The rows are an exact copy's, and the position that's stated is the same copy's.
+  claim before sheets.print_rows(rows) {
+    last segment_files.open returned files
+      and files.is_exact()
+      and identical(files.replica.inventory, rows)
+  }
+
+  claim segment_files.open.calls.size <= 1
+  claim before io.print_error(line) {
+    last segment_files.open returned files and says_ready_at(line, files.replica.cursor.position)
+  }
+
   files = segment_files.open(copy_folder)
   if not files.replica.is_ready() { fail error.other("the copy isn't ready") }
   sheets.print_rows(files.replica.inventory)
-  io.print_error(summary(files.replica))
+  io.print_error(summary(files))
 }
 
 // Compares every covered key with the source, as it was at the copy's position.
@@ -76,11 +88,31 @@ pub fn verify(source: Path, copy_folder: Path) {
 }
 
 fn print_state(files: SegmentFiles) {
-  Console.print(summary(files.replica))
+  Console.print(summary(files))
   for loss in files.losses { Console.print(loss.sentence()) }
 }
 
-fn summary(replica: Replica) -> Text {
+// If the line says "ready", it's the summary of an exact copy, and gives that copy's position.
+pub spec fn is_honest(line: [u8]) -> Bool {
+  if line.starts_with("ready") {
+    any summary(files) returned _ {
+      files.is_exact() and says_ready_at(line, files.replica.cursor.position)
+    }
+  }
+}
+
+spec fn says_ready_at(line: [u8], position: Size) -> Bool {
+  line.starts_with("ready at position {position},")
+}
+
+fn summary(files: SegmentFiles) -> Text {
+  claim if files.replica.is_ready() {
+    files.is_exact() and says_ready_at(result, files.replica.cursor.position)
+  } else {
+    result.starts_with("not ready")
+  }
+
+  replica = files.replica
   position = replica.cursor.position
   if replica.is_ready() {
     "ready at position {position}, with {replica.inventory.rows.size.with_noun("row", "rows")}"

@@ -67,6 +67,9 @@ claim before SegmentFiles.append(_, segment) {
   }
 }
 
+// No command calls a copy ready unless it's an exact one.
+claim before Console.print(line) { copy_commands.is_honest(line) }
+
 fn run(command: Command) {
   match command {
     :init(source) => change_log.create(source.path())

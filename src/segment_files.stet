@@ -3,7 +3,7 @@
 import bytes
 import error
 import io
-import ./entries { Entry }
+import ./entries { Entry, source_row }
 import ./keys { AssetKey }
 import ./pacing { ChunkSize }
 import ./replica { Replica }
@@ -30,9 +30,18 @@ pub type SegmentFiles {
     if every segment in @believed { segment.is_true_to(log) } { @replica.agrees_with(log) }
   }
 
-// Each segment that counts says what's true of the log.
-pub spec fn SegmentFiles.is_true_to(self, log: [Entry]) -> Bool {
-  every segment in @believed { segment.is_true_to(log) }
+// What "ready" has to mean. A chunk that counts covers every key, and if the segments that count
+// are true of a log, the rows are exactly that source's at the replica's position.
+pub spec fn SegmentFiles.is_exact(self) -> Bool {
+  every key: AssetKey {
+    not @replica.pending.has(key)
+      and (any segment in @believed { segment.covers(key) })
+      and every log: List<Entry> {
+        if every segment in @believed { segment.is_true_to(log) } {
+          @replica.inventory.rows.get(key) == source_row(log, @replica.cursor.position, key)
+        }
+      }
+  }
 }
 
 pub table Fault | words: Str {
