@@ -95,6 +95,14 @@ pub fn Engine.capture(edit self, suspect: KeyRange?) {
 }
 
 fn Engine.seal_suspect(edit self, range: KeyRange) {
+  claim before SegmentFiles.append(_, _) {
+    ChangeLog.has returned true and LiveTable.refresh returned _
+  }
+
+  claim every key: AssetKey {
+    if succeeds and range.has(key) { @files.replica.pending.has(key) }
+  }
+
   cursor = @files.replica.cursor
   @log.check_continues(cursor)
 

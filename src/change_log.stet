@@ -81,6 +81,24 @@ pub fn ChangeLog.check_continues(self, cursor: Cursor) {
 
 // Commits the entries, and returns the cursor after them.
 pub fn ChangeLog.append(self, take entries: List<Entry>) -> Cursor {
+  // The head only moves once the frame is durable, and nothing before the old head is cut off.
+  claim before io.save(_, _, durable) {
+    durable
+      and io.Appender.add returned _
+      and after io.Appender.add returned _ { io.Appender.sync returned _ }
+  }
+
+  claim before io.Appender.cut_to(_, size) {
+    last ChangeLog.head returned head and size == head.offset
+  }
+
+  claim before ChangeLog.head(_) { ChangeLog.take_turn returned _ }
+  claim if succeeds {
+    io.save returned _
+      and last ChangeLog.head returned head
+      and result.position == head.position + entries.size
+  }
+
   count = entries.size
   payload = bytes.encode(Batch { entries })
   var frame = List<u8>()
@@ -105,6 +123,8 @@ pub fn ChangeLog.append(self, take entries: List<Entry>) -> Cursor {
 // Locks aren't fair, so a busy writer could take the log's again before a marker ever got it. The
 // folder's lock is the place next in line: whoever waits holds it, and the busy writer goes behind.
 fn ChangeLog.take_turn(self) -> io.Appender {
+  claim before io.open_appender(_) { io.lock returned _ }
+
   _next_in_line = io.lock("{@folder}/")
   io.open_appender("{@folder}/log")
 }

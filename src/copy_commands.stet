@@ -71,6 +71,13 @@ pub fn export_rows(copy_folder: Path) {
 
 // Compares every covered key with the source, as it was at the copy's position.
 pub fn verify(source: Path, copy_folder: Path) {
+  // It only passes a copy that's right, whatever the segments hold.
+  claim every history: List<Entry> {
+    if succeeds and reads_back_as(history) {
+      last segment_files.open returned files and files.replica.agrees_with(history)
+    }
+  }
+
   log = change_log.open(source)
   files = segment_files.open(copy_folder)
   replica = files.replica

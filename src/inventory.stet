@@ -137,7 +137,23 @@ fn Inventory.read_range(self, range: KeyRange) -> Chunk {
 
 // The keys, in order, that have different rows in the two tables, or a row in just one.
 pub fn Inventory.keys_that_differ(self, other: Inventory) -> List<AssetKey> {
+  claim every key: AssetKey { result.has(key) == (@rows.get(key) != other.rows.get(key)) }
+
   changed =
     @rows.iter().filter_map((key, item) => if other.rows.get(key) != item { key } else { none })
-  (changed + other.rows.keys().filter(key => not @rows.has(key))).sorted()
+  missing = other.rows.keys().filter(key => not @rows.has(key))
+  prove every row in @rows.entries() { identical(@rows.get(row.key), some(row.value)) }
+  prove every row in other.rows.entries() { identical(other.rows.get(row.key), some(row.value)) }
+  prove every key in changed { @rows.get(key) != other.rows.get(key) }
+  prove every key in missing { @rows.get(key) != other.rows.get(key) }
+  prove every row in @rows.entries() {
+    other.rows.get(row.key) == row.value or changed.has(row.key)
+  }
+
+  prove every row in other.rows.entries() { @rows.has(row.key) or missing.has(row.key) }
+  prove every key: AssetKey {
+    @rows.get(key) == other.rows.get(key) or changed.has(key) or missing.has(key)
+  }
+
+  (changed + missing).sorted()
 }

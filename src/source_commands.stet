@@ -6,6 +6,13 @@ import ./entries { Cursor, Entry }
 import ./sheets
 
 pub fn commit(source: Path, take entries: List<Entry>) {
+  // A write is only acknowledged once it's committed to a sound log, and at the position it got.
+  claim before Console.print(line) {
+    change_log.is_sound_up_to returned true
+      and last change_log.ChangeLog.append returned end
+      and line == "committed at position {end.position}"
+  }
+
   end = change_log.open_to_write(source).append(entries)
   Console.print("committed at position {end.position}")
 }
