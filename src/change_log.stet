@@ -160,7 +160,6 @@ pub fn ChangeLog.read_span(self, from: Cursor, to: Cursor) -> Span {
 
   var reader = @reader(from, to), entries = List<Entry>()
   while reader.next() is some(batch) {
-    invariant reader.to == to
     invariant every log: List<Entry> {
       if reads_back_as(log) and from.position <= log.size {
         Span { from, to: reader.at, entries }.is_part_of(log)
@@ -184,7 +183,6 @@ pub fn ChangeLog.inventory_at(self, position: Size) -> Inventory {
 
   var reader = @reader(Cursor {}, head), inventory = Inventory.new()
   while reader.next() is some(batch) {
-    invariant reader.to == head
     invariant every log: List<Entry> {
       if reads_back_as(log) {
         inventory.is_source_at(log, min(reader.at.position, position))

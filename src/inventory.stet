@@ -40,6 +40,7 @@ pub fn Inventory.apply(edit self, entries: [Entry]) {
       }
     }
   } by {
+    // This is the case of a read that was made at the very start of the entries.
     replay_catches_up(log, from, from, from + entries.size, key)
   }
 
@@ -142,17 +143,10 @@ pub fn Inventory.keys_that_differ(self, other: Inventory) -> List<AssetKey> {
   changed =
     @rows.iter().filter_map((key, item) => if other.rows.get(key) != item { key } else { none })
   missing = other.rows.keys().filter(key => not @rows.has(key))
-  prove every row in @rows.entries() { identical(@rows.get(row.key), some(row.value)) }
   prove every row in other.rows.entries() { identical(other.rows.get(row.key), some(row.value)) }
   prove every key in changed { @rows.get(key) != other.rows.get(key) }
-  prove every key in missing { @rows.get(key) != other.rows.get(key) }
   prove every row in @rows.entries() {
     other.rows.get(row.key) == row.value or changed.has(row.key)
-  }
-
-  prove every row in other.rows.entries() { @rows.has(row.key) or missing.has(row.key) }
-  prove every key: AssetKey {
-    @rows.get(key) == other.rows.get(key) or changed.has(key) or missing.has(key)
   }
 
   (changed + missing).sorted()

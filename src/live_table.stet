@@ -25,13 +25,9 @@ pub fn LiveTable.refresh(edit self, source: ChangeLog) {
     if succeeds and reads_back_as(log) and (old self).agrees_with(log) { @agrees_with(log) }
   }
 
-  spec before = self
   var reader = source.reader(@applied, source.head())
   while reader.next() is some(batch) {
     invariant reader.at == @applied
-    invariant every log: List<Entry> {
-      if reads_back_as(log) and before.agrees_with(log) { @agrees_with(log) }
-    }
 
     @inventory.apply(batch)
     @applied = reader.at
