@@ -88,7 +88,11 @@ fn read_all(folder: Path) -> SegmentFiles {
 // Keeps other writers out until the result is dropped, and reads what they have sealed.
 pub fn SegmentFiles.take_turn(edit self) -> io.Lock {
   lock = wait_for_lock(@folder)
+  known = @last_number
   @read_new_segments()
+
+  // Another run may have carried on from a loss that this one doesn't know about yet.
+  if @last_number != known { _ = @reread_if_changed() }
   lock
 }
 

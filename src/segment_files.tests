@@ -187,6 +187,20 @@ test "a follower reports damage to an old segment, and isn't ready until it has 
   })
 }
 
+test "a follower doesn't spoil a copy that another run has made good" {
+  with_four_segments(() => {
+    follower = start_command("capture live copy --follow 1m")
+    wait(10s)
+    damage(path_of_segment(4))
+    _ = output_of("capture live copy")
+    mended = output_of("status copy")
+    wait(5m)
+    follower.signal(:kill)
+    expect mended.starts_with("ready") and output_of("status copy") == mended
+    expect follower.stdout() == "ready at position 13, with 5 rows\n{mended}"
+  })
+}
+
 type Mishap = damage | removal | repeat | stray
 
 test "whatever happens to a segment, what a follower says next is what status says" {
