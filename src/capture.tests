@@ -191,3 +191,14 @@ test "a chunk isn't sealed if the source is restored to before a row that it rea
     expect_exact_copy()
   })
 }
+
+test "a run that's under way doesn't build on a log that has lost its end" {
+  with_six_rows(() => {
+    capture = start_command("capture live copy --row-time 1m")
+    wait(1s)
+    write_file("live/log", "short")
+    expect capture.wait_for_exit(1h) == 1
+    expect capture.stderr() == "weave: \"live/log\" is damaged\n"
+    expect read_file_bytes("live/log") == "short".bytes
+  })
+}
