@@ -191,7 +191,8 @@ test "a follower doesn't spoil a copy that another run has made good" {
   with_four_segments(() => {
     follower = start_command("capture live copy --follow 1m")
     wait(10s)
-    damage(path_of_segment(4))
+    if each(true, false) { damage(path_of_segment(4)) } else { remove_file(path_of_segment(4)) }
+    _ = output_of("put live 15 bed ward new")
     _ = output_of("capture live copy")
     mended = output_of("status copy")
     wait(5m)
