@@ -7,6 +7,8 @@
   the range has been read again. The alternative is to serve rows that someone has doubted.
 - **May the engine hold up a writer at all?** A marker is a write to the source's log, so a writer
   can wait for one, as it would for any other write. It never waits while a chunk is read or sealed.
+- **Should a damaged source still take writes?** Here it doesn't, since they couldn't be read back. The
+  price is that each writing command first reads the whole log, though it holds no lock meanwhile.
 
 ## Rules that must always hold
 1. A row from a chunk never overrides a newer change.
@@ -14,7 +16,8 @@
 3. The copy is called ready only when every key range is covered.
 4. A ready copy equals the source exactly, at the log position that it states.
 5. A kill or a power cut loses no acknowledged change and no sealed work, and the next run carries on.
-6. A sealed segment is never changed or removed, and a damaged one is never believed.
+6. A sealed segment is never changed or removed, and a damaged one is never believed. Nor is one
+   that doesn't belong with those before it.
 7. The source takes writes all the while it's being copied.
 
 ## Other rules that a user would notice
@@ -26,8 +29,13 @@
 - `status` exits with 0 whether or not the copy is ready. So does a capture that `--chunks` stops.
 - With `--follow`, `--chunks` is the limit for each round.
 - One run at a time writes a copy, and the others wait. A follower lets them in during its pauses.
-- A follower doesn't reread old segments, so it takes a new run to notice and make up for damage.
-- A damaged segment stays where it is, and is still reported after the copy has been made good.
+- A follower prints the copy's state when that changes, and its losses too when they do.
+- A damaged or stray segment stays where it is, and is still reported after the copy has been made good.
 - A source that's been restored to before a copy's position is refused, and needs a new copy.
-- Damage to the source's own files is reported, and never repaired.
+- A capture fails if a restore takes back what its open chunk read. The next one reads that again.
+- Damage to the source's own files is reported, and never repaired. But a capture with no range to copy
+  only reads the log from its own position, and `churn` only checks the whole log as it starts.
+- `init` can be repeated until the source's first commit.
+- A recopy that can't read its source leaves the copy as it was, and doesn't mark the range as suspect.
+- A build from before segments had ids takes the newer ones for damaged, so don't run both on one copy.
 - CSV cells are written exactly, so a spreadsheet may take one that starts with = for a formula.
