@@ -121,21 +121,19 @@ fn Engine.follow_log(edit self) {
     last ChangeLog.durable_head returned head and @files.replica.cursor == head
   }
 
-  claim every key: AssetKey {
-    if succeeds {
-      @files.replica.pending.has(key) == (old @files).replica.pending.has(key)
-    }
+  claim if succeeds {
+    identical(@files.replica.pending, old @files.replica.pending)
   }
 
-  spec pending = @files.replica.pending
   var from = @files.replica.cursor, entries = List<Entry>()
   if not @files.replica.has_begun() { return }
 
+  spec pending = @files.replica.pending
   var reader = @log.reader(from, @log.durable_head())
   while reader.next() is some(batch) {
-    invariant last ChangeLog.durable_head returned head and reader.to == head
     invariant from == @files.replica.cursor and (reader.at != reader.to or from == reader.to)
-    invariant every key: AssetKey { @files.replica.pending.has(key) == pending.has(key) }
+    invariant identical(@files.replica.pending, pending)
+    invariant last ChangeLog.durable_head returned head and reader.to == head
     invariant every log: List<Entry> {
       if reads_back_as(log) and reader.at.position <= log.size {
         Span { from, to: reader.at, entries }.is_part_of(log)

@@ -124,6 +124,10 @@ pub fn SegmentFiles.append(edit self, take segment: Segment) {
     @last_number == old @last_number + 1 and @replica.cursor == segment.span.to
   }
 
+  claim if succeeds and segment.news is :nothing and segment.span.from == old @replica.cursor {
+    identical(@replica.pending, old @replica.pending)
+  }
+
   segment.copy_id = @copy_id else Random.below(Int.max_value())
   io.save_new(@path_of(@last_number + 1), seal_up(segment))
   @absorb(segment)
