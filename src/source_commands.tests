@@ -1,3 +1,4 @@
+import system
 import server/scenarios {
   check_all_or_nothing, check_concurrent, read_file_bytes, remove_file, run_command, write_file,
 }
@@ -149,5 +150,26 @@ test "rows that aren't UTF-8 are refused" {
   with_source(() => {
     write_file("rows", concat([header, "1,a,b,", [0xff]]))
     expect refusal_of("load live rows") == "weave: the rows aren't UTF-8\n"
+  })
+}
+
+// An argument, as the program gets it if these bytes are typed.
+fn typed(bytes: [u8]) -> Text { system.decode_file_name(bytes) }
+
+test "a put that isn't UTF-8 is refused, as a load is" {
+  with_source(() => {
+    var cells: List<Text> = ["pump", "ICU", "ready"]
+    cells[each(0..3)] = typed(concat(["R", [0xf6], "ntgen"]))
+    expect refusal_of("put live 1 {cells.join(" ")}") == "weave: the row isn't UTF-8\n"
+    expect output_of("dump live") == header
+  })
+}
+
+test "a put keeps any character, even one that's used to escape an argument's bytes" {
+  with_source(() => {
+    cell = each("Röntgen", "\u{10fef6}")
+    word = typed(cell)
+    _ = output_of("put live 1 {word} {word} {word}")
+    expect output_of("dump live") == header + "1,{cell},{cell},{cell}\n"
   })
 }
