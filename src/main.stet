@@ -5,7 +5,7 @@ import ./capture
 import ./change_log
 import ./churn
 import ./copy_commands
-import ./entries { Entry, Item }
+import ./entries { Entry }
 import ./keys { AssetKey, KeyRange }
 import ./segment_files { SegmentFiles }
 import ./source_commands
@@ -74,7 +74,7 @@ fn run(command: Command) {
   match command {
     :init(source) => change_log.create(source.path())
     :put(source, key, name, location, status) => {
-      source_commands.commit(source.path(), [:put(key, Item { name, location, status })])
+      source_commands.put(source.path(), key, name, location, status)
     }
     :delete(source, key) => source_commands.commit(source.path(), [:delete(key)])
     :load(source, file) => source_commands.load(source.path(), file.path())

@@ -1,8 +1,10 @@
 // The commands that change or show the source.
 import error
 import io
+import system
 import ./change_log
-import ./entries { Cursor, Entry }
+import ./entries { Cursor, Entry, Item }
+import ./keys { AssetKey }
 import ./sheets
 
 pub fn commit(source: Path, take entries: List<Entry>) {
@@ -15,6 +17,16 @@ pub fn commit(source: Path, take entries: List<Entry>) {
 
   end = change_log.open_to_write(source).append(entries)
   Console.print("committed at position {end.position}")
+}
+
+pub fn put(source: Path, key: AssetKey, name: Str, location: Str, status: Str) {
+  item = Item { name: as_typed(name), location: as_typed(location), status: as_typed(status) }
+  commit(source, [:put(key, item)])
+}
+
+// Arguments arrive escaped, so that any bytes can pass for text.
+fn as_typed(argument: Str) -> Text {
+  system.raw_name_bytes(argument).into_text() else fail error.other("the row isn't UTF-8")
 }
 
 pub fn load(source: Path, file: Path?) {
