@@ -1,3 +1,4 @@
+import io
 import server/scenarios {
   read_file_bytes, remove_file, run_command, start_command, wait, write_file,
 }
@@ -234,5 +235,25 @@ test "a long capture makes up for a segment that's damaged while it runs" {
     damage(path_of_segment(1))
     expect capture.wait_for_exit(1h) == 0
     expect_exact_copy()
+  })
+}
+
+// Removes the copy, folder and all, and makes one of another source in its place.
+fn replace_copy() {
+  io.remove_tree("copy")
+  _ = output_of("init other")
+  _ = output_of("put other 1 bed ward new")
+  _ = output_of("capture other copy")
+}
+
+test "a run that's still going doesn't spoil a new copy that has taken its copy's place" {
+  with_six_rows(() => {
+    earlier =
+      start_command("capture live copy --max-chunk 2 {each("--follow 5m", "--row-time 1m")}")
+    wait(3m)
+    replace_copy()
+    _ = output_of("put live 15 bed ward new")
+    expect earlier.wait_for_exit(1h) == 1
+    expect output_of("status copy") == "ready at position 3, with 1 row\n"
   })
 }
