@@ -1,5 +1,6 @@
 // The engine, which weaves chunks of the source's table into its log, and seals the result.
 import cli
+import io
 import tasks
 import ./change_log { ChangeLog, reads_back_as }
 import ./chunks
@@ -60,6 +61,11 @@ pub fn Engine.capture(edit self, suspect: KeyRange?) {
 
   claim every log: List<Entry> {
     if succeeds and reads_back_as(log) and (old self).reads_from(log) { @reads_from(log) }
+  }
+
+  // Nothing is sealed on the strength of what this run knew of the files before its turn.
+  claim before SegmentFiles.append(_, _) {
+    io.lock returned _ and after io.lock returned _ { SegmentFiles.reread_if_changed returned _ }
   }
 
   // The files were last found as this run remembers them, and nothing has been sealed since.

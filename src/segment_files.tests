@@ -257,3 +257,57 @@ test "a run that's still going doesn't spoil a new copy that has taken its copy'
     expect output_of("status copy") == "ready at position 3, with 1 row\n"
   })
 }
+
+type Event =
+  | put
+  | suspect
+  | capture
+  | damage(SegmentNumber)
+  | remove(SegmentNumber)
+  | repeat(SegmentNumber, SegmentNumber)
+  | start_again
+
+fn Event.happen(self) {
+  match self {
+    :put => _ = output_of("put live 15 bed ward new")
+    :suspect => _ = output_of("recopy live copy 20..30 --chunks 0")
+    :capture => _ = output_of("capture live copy")
+    :damage(number) => write_file(path_of_segment(number), "x")
+    :remove(number) => io.remove("copy/segments/{name_of(number)}")
+    :repeat(from, to) => if read_file_bytes(path_of_segment(from)) is some(sealed) {
+      write_file(path_of_segment(to), sealed)
+    }
+    :start_again => {
+      io.remove_tree("copy")
+      _ = output_of("capture live copy --max-chunk 2 --chunks 1")
+    }
+  }
+}
+
+// The copy's status after the events, and then one round of a run that began before them or after.
+fn status_after(events: [Event], is_follower: Bool) -> Text {
+  var status = ""
+  with_four_segments(() => {
+    follower = if is_follower { start_command("capture live copy --follow 1m") } else { none }
+    wait(10s)
+    for event in events { event.happen() }
+    if follower is some(run) {
+      wait(1m)
+      expect run.exit_code() is none
+      run.signal(:kill)
+    } else {
+      _ = output_of("capture live copy")
+    }
+
+    expect_exact_copy()
+    status = output_of("status copy")
+  })
+
+  status
+}
+
+test "whatever happens in a follower's pause, it does just what a new run would" (
+  events: [Event; 5],
+) {
+  expect status_after(events, is_follower: true) == status_after(events, is_follower: false)
+}
