@@ -1,6 +1,5 @@
 // The engine, which weaves chunks of the source's table into its log, and seals the result.
 import cli
-import io
 import tasks
 import ./change_log { ChangeLog, reads_back_as }
 import ./chunks
@@ -65,7 +64,8 @@ pub fn Engine.capture(edit self, suspect: KeyRange?) {
 
   // Nothing is sealed on the strength of what this run knew of the files before its turn.
   claim before SegmentFiles.append(_, _) {
-    io.lock returned _ and after io.lock returned _ { SegmentFiles.reread_if_changed returned _ }
+    segment_files.wait_for_lock returned _
+      and after segment_files.wait_for_lock returned _ { SegmentFiles.reread_if_changed returned _ }
   }
 
   // The files were last found as this run remembers them, and nothing has been sealed since.

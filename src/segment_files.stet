@@ -12,6 +12,7 @@ import ./segments { Segment }
 
 pub type SegmentFiles {
   folder: Path,
+  locked_folder: io.Stat? = none,    // What `folder` named when the latest turn began.
   seen: Map<Size, io.Stat> = Map(),  // Each segment's file, as it was when it was read or sealed.
   copy_id: Int? = none,              // That of the first segment that was believed and has one.
   pub readonly last_number: Size = 0,
@@ -85,14 +86,13 @@ fn read_all(folder: Path) -> SegmentFiles {
   files
 }
 
-// Keeps other writers out until the result is dropped, and reads what they have sealed.
+// Keeps other writers out until the result is dropped, and catches up with all that has happened to
+// the files since this run's last turn.
 pub fn SegmentFiles.take_turn(edit self) -> io.Lock {
+  @locked_folder = io.stat(@folder)
   lock = wait_for_lock(@folder)
-  known = @last_number
   @read_new_segments()
-
-  // Another run may have carried on from a loss that this one doesn't know about yet.
-  if @last_number != known { _ = @reread_if_changed() }
+  _ = @reread_if_changed()
   lock
 }
 
@@ -103,6 +103,13 @@ fn wait_for_lock(folder: Path) -> io.Lock {
       continue
     }
   }
+}
+
+// A lock doesn't cover a new folder that has taken the old one's name.
+fn SegmentFiles.check_still_locked(self) {
+  folders = (@locked_folder, io.stat(@folder))
+  if folders is (some(locked), some(now)) and now.is_same_file(locked) { return }
+  fail error.other("{@folder} was removed or replaced while this run was writing it")
 }
 
 // Call this during a turn.
@@ -128,6 +135,7 @@ pub fn SegmentFiles.append(edit self, take segment: Segment) {
     identical(@replica.pending, old @replica.pending)
   }
 
+  @check_still_locked()
   segment.copy_id = @copy_id else Random.below(Int.max_value())
   io.save_new(@path_of(@last_number + 1), seal_up(segment))
   @absorb(segment)
@@ -139,7 +147,10 @@ pub fn SegmentFiles.append(edit self, take segment: Segment) {
 pub fn SegmentFiles.reread_if_changed(edit self) -> Bool {
   is_same = numbers_in(@folder).all(number => @seen.has(number) or @stat_of(number) is none)
     and @seen.all((number, stat) => @stat_of(number) == stat)
-  if not is_same { self = read_all(@folder) }
+  if not is_same {
+    self = SegmentFiles { ..read_all(@folder), locked_folder: @locked_folder }
+  }
+
   not is_same
 }
 
