@@ -2,7 +2,7 @@ import io
 import server/scenarios {
   read_file_bytes, run_command, set_disk_fault, start_command, wait, write_file,
 }
-import ./helpers { expect_exact_copy, output_of, refusal_of, with_six_rows, with_source }
+import ./helpers { expect_exact_copy, mirror, output_of, refusal_of, with_six_rows, with_source }
 
 with scenarios
 
@@ -200,5 +200,24 @@ test "a run that's under way doesn't build on a log that has lost its end" {
     expect capture.wait_for_exit(1h) == 1
     expect capture.stderr() == "weave: \"live/log\" is damaged\n"
     expect read_file_bytes("live/log") == "short".bytes
+  })
+}
+
+test "a follower carries on after the source and its copy are both restored" {
+  with_six_rows(() => {
+    _ = output_of("capture live copy --max-chunk 2 --chunks 1")
+    mirror("live", "old_live")
+    mirror("copy", "old_copy")
+    follower = start_command("capture live copy --follow 1m")
+    wait(10s)
+
+    mirror("old_live", "live")
+    mirror("old_copy", "copy")
+    _ = output_of("delete live 60")
+    wait(1m)
+    expect follower.stderr() == ""
+    follower.signal(:kill)
+    expect follower.stdout().ends_with("ready at position 11, with 5 rows\n")
+    expect_exact_copy()
   })
 }

@@ -1,4 +1,5 @@
 // Helpers for the tests that run the real main on a simulated machine.
+import io
 import server/scenarios { read_file_bytes, run_command, write_file }
 import ./main
 
@@ -38,6 +39,19 @@ pub fn damage(path: Str, at: Size = 20) {
   var contents = read_file_bytes(path) else panic("there's such a file")
   contents[at] ^= 0x40
   write_file(path, contents)
+}
+
+// Makes one folder hold just what another does, as a backup or a restore would.
+pub fn mirror(from: Path, to: Path) {
+  io.remove_tree(to)
+  io.make_folders(to)
+  for entry in io.list(from) {
+    if entry.stat.kind is :folder {
+      mirror("{from}/{entry.name}", "{to}/{entry.name}")
+    } else {
+      io.copy_file("{from}/{entry.name}", "{to}/{entry.name}")
+    }
+  }
 }
 
 // Expects a copy to be ready, and to equal the source at the position that it states.
