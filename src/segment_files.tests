@@ -2,7 +2,7 @@ import io
 import server/scenarios {
   read_file_bytes, remove_file, run_command, start_command, wait, write_file,
 }
-import ./helpers { damage, expect_exact_copy, output_of, refusal_of, with_six_rows }
+import ./helpers { damage, expect_exact_copy, mirror, output_of, refusal_of, with_six_rows }
 
 with scenarios
 
@@ -266,6 +266,7 @@ type Event =
   | remove(SegmentNumber)
   | repeat(SegmentNumber, SegmentNumber)
   | start_again
+  | restore
 
 fn Event.happen(self) {
   match self {
@@ -281,6 +282,10 @@ fn Event.happen(self) {
       io.remove_tree("copy")
       _ = output_of("capture live copy --max-chunk 2 --chunks 1")
     }
+    :restore => {
+      mirror("old_live", "live")
+      mirror("old_copy", "copy")
+    }
   }
 }
 
@@ -288,15 +293,21 @@ fn Event.happen(self) {
 fn status_after(events: [Event], is_follower: Bool) -> Text {
   var status = ""
   with_four_segments(() => {
+    // The first round reads a chunk, and so gets ahead of the backup.
+    Event.suspect.happen()
+    mirror("live", "old_live")
+    mirror("copy", "old_copy")
+    if not is_follower { Event.capture.happen() }
     follower = if is_follower { start_command("capture live copy --follow 1m") } else { none }
     wait(10s)
+
     for event in events { event.happen() }
     if follower is some(run) {
       wait(1m)
       expect run.exit_code() is none
       run.signal(:kill)
     } else {
-      _ = output_of("capture live copy")
+      Event.capture.happen()
     }
 
     expect_exact_copy()
