@@ -76,6 +76,7 @@ pub fn Engine.capture(edit self, suspect: KeyRange?) {
 
   spec before = self
   _turn = @files.take_turn()
+  @table.forget_if_restored(@log)
   if suspect is some(range) { @seal_suspect(range) }
 
   var count = 0

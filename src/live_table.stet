@@ -20,6 +20,15 @@ pub fn LiveTable.new() -> LiveTable {
   LiveTable {}
 }
 
+// Starts over if a restore has taken back some of what the table has applied.
+pub fn LiveTable.forget_if_restored(edit self, source: ChangeLog) {
+  claim every log: List<Entry> {
+    if (old self).agrees_with(log) { @agrees_with(log) }
+  }
+
+  if not source.has(@applied) { self = LiveTable.new() }
+}
+
 pub fn LiveTable.refresh(edit self, source: ChangeLog) {
   claim every log: List<Entry> {
     if succeeds and reads_back_as(log) and (old self).agrees_with(log) { @agrees_with(log) }
