@@ -135,6 +135,16 @@ test "nor is one believed after a gap, damage or another like it" {
   })
 }
 
+test "nor is one that takes the place of a copy's only segment" {
+  with_six_rows(() => {
+    _ = output_of("capture live copy")
+    write_file(path_of_segment(1), foreign_segments()[0])
+    expect refusal_of("export copy") == "weave: the copy isn't ready\n"
+    _ = output_of("capture live copy")
+    expect_exact_copy()
+  })
+}
+
 fn without_id(sealed: [u8]) -> List<u8> {
   segment = unseal(sealed) else panic("it's sound")
   seal.close(bytes.encode(Segment { ..segment, copy_id: none }))
