@@ -145,6 +145,26 @@ test "nor is one that takes the place of a copy's only segment" {
   })
 }
 
+test "whichever segments another copy's overwrite, just those are blamed and made up for" (
+  overwritten: [Bool; 4],
+) {
+  with_four_segments(() => {
+    foreign = foreign_segments()
+    var blamed = List<Text>()
+    for index, is_overwritten in overwritten {
+      if is_overwritten {
+        write_file(path_of_segment(index + 1), foreign[min(index, 2)])
+        blamed.push("segment {index + 1} is from another copy, so only later chunks count")
+      }
+    }
+
+    expect output_of("status copy").lines()[1..].join("\n") == blamed.join("\n")
+    expect (run_command("export copy").exit_code == 0) == blamed.is_empty()
+    _ = output_of("capture live copy")
+    expect_exact_copy()
+  })
+}
+
 fn without_id(sealed: [u8]) -> List<u8> {
   segment = unseal(sealed) else panic("it's sound")
   seal.close(bytes.encode(Segment { ..segment, copy_id: none }))
