@@ -5,6 +5,7 @@ import ./capture
 import ./change_log
 import ./churn
 import ./copy_commands
+import ./copy_ids
 import ./entries { Entry }
 import ./keys { AssetKey, KeyRange }
 import ./segment_files { SegmentFiles }
@@ -57,7 +58,7 @@ claim never uses files except [
 
 // Whichever command seals it, a segment holds just what the log has in its span, and its chunk has
 // the range's exact rows at the span's end.
-claim never uses io.save_new except [SegmentFiles.append]
+claim never uses io.save_new except [SegmentFiles.append, copy_ids.choose]
 
 claim before SegmentFiles.append(_, segment) {
   every log: List<Entry> {

@@ -1,8 +1,9 @@
-// A copy on disk, which is a numbered file for each segment. There's no other state, so sealing a
-// segment is also what saves a run's progress.
+// A copy on disk, which is its id and a numbered file for each segment. There's no other state, so
+// sealing a segment is also what saves a run's progress.
 import bytes
 import error
 import io
+import ./copy_ids
 import ./entries { Entry, source_row }
 import ./keys { AssetKey }
 import ./pacing { ChunkSize }
@@ -12,15 +13,21 @@ import ./segments { Segment }
 
 pub type SegmentFiles {
   folder: Path,
+  id_file: Path,
+  saved_id: Int?,                    // What that file held.
+  copy_id: Int?,                     // That, or else the first id of a segment that was believed.
   locked_folder: io.Stat? = none,    // What `folder` named when the latest turn began.
   seen: Map<Size, io.Stat> = Map(),  // Each segment's file, as it was when it was read or sealed.
-  copy_id: Int? = none,              // That of the first segment that was believed and has one.
   pub readonly last_number: Size = 0,
   pub readonly replica: Replica = Replica.new(),
   pub readonly chunk_size: ChunkSize? = none,  // What the latest chunk chose for the next.
   pub readonly losses: List<Loss> = [],
   pub readonly believed: ProofOnly<List<Segment>> = proof_only([]),
 }
+  // If the copy has a saved id, no segment counts without it.
+  claim if @saved_id is not none {
+    @copy_id == @saved_id and every segment in @believed { segment.copy_id == @saved_id }
+  }
   // The segments that count are just those after the latest loss, with no number passed over.
   claim @believed.size == @last_number - (@losses.last()?.last else 0)
   // So a loss uncovers all that came before it: only one of their chunks can cover a key.
@@ -61,17 +68,25 @@ pub fn Loss.sentence(self) -> Text {
 }
 
 // Does nothing to a copy that exists.
-pub fn create(copy_folder: Path) { io.make_folders("{copy_folder}/segments") }
+pub fn create(copy_folder: Path) {
+  if not io.exists("{copy_folder}/segments") {
+    io.make_folders(copy_folder)
+    copy_ids.choose("{copy_folder}/copy.id")
+  }
+
+  io.make_folders("{copy_folder}/segments")
+}
 
 // This needs no lock, since a segment appears whole, and then never changes.
 pub fn open(copy_folder: Path) -> SegmentFiles {
   folder: Path = "{copy_folder}/segments"
   if not io.exists(folder) { fail error.other("{copy_folder} isn't a copy") }
-  read_all(folder)
+  read_all(folder, "{copy_folder}/copy.id")
 }
 
-fn read_all(folder: Path) -> SegmentFiles {
-  var files = SegmentFiles { folder }
+fn read_all(folder: Path, id_file: Path) -> SegmentFiles {
+  saved_id = copy_ids.read(id_file)
+  var files = SegmentFiles { folder, id_file, saved_id, copy_id: saved_id }
   numbers = numbers_in(folder)
   files.read_new_segments()
 
@@ -142,13 +157,14 @@ pub fn SegmentFiles.append(edit self, take segment: Segment) {
   @seen[@last_number] = io.open(@path_of(@last_number)).stat()
 }
 
-// Starts over, and returns true, if a segment's file has been changed, removed or added behind this
-// run's back. To stay cheap, it goes by each file's size, time and identity. Call it during a turn.
+// Starts over, and returns true, if a file has been changed, removed or added behind this run's
+// back. To stay cheap, it goes by each segment's size, time and identity. Call it during a turn.
 pub fn SegmentFiles.reread_if_changed(edit self) -> Bool {
   is_same = numbers_in(@folder).all(number => @seen.has(number) or @stat_of(number) is none)
     and @seen.all((number, stat) => @stat_of(number) == stat)
+    and copy_ids.read(@id_file) == @saved_id
   if not is_same {
-    self = SegmentFiles { ..read_all(@folder), locked_folder: @locked_folder }
+    self = SegmentFiles { ..read_all(@folder, @id_file), locked_folder: @locked_folder }
   }
 
   not is_same
@@ -157,6 +173,8 @@ pub fn SegmentFiles.reread_if_changed(edit self) -> Bool {
 fn SegmentFiles.stat_of(self, number: Size) -> io.Stat? { io.stat(@path_of(number)) }
 
 fn SegmentFiles.absorb(edit self, segment: Segment) {
+  proved require not @is_foreign(segment)
+
   @last_number += 1
   @copy_id = segment.copy_id
   @replica.apply(segment)

@@ -1,4 +1,5 @@
 import io
+import tasks
 import server/scenarios {
   read_file_bytes, remove_file, run_command, start_command, wait, write_file,
 }
@@ -165,6 +166,27 @@ test "whichever segments another copy's overwrite, just those are blamed and mad
   })
 }
 
+test "a copy whose id file is missing or damaged goes by its first segment's id" {
+  with_six_rows(() => {
+    _ = output_of("capture live copy")
+    if each(true, false) { remove_file("copy/copy.id") } else { damage("copy/copy.id", 3) }
+    expect output_of("capture live copy") == "ready at position 8, with 6 rows\n"
+
+    write_file(path_of_segment(3), foreign_segments()[2])
+    expect refusal_of("export copy") == "weave: the copy isn't ready\n"
+    _ = output_of("capture live copy")
+    expect_exact_copy()
+  })
+}
+
+test "two runs that start a copy at once agree on its id" {
+  with_six_rows(() => {
+    runs = simulate(only: [], () => tasks.map_index(2, _ => run_command("capture live copy")))
+    expect runs.all(run => run.exit_code == 0)
+    expect output_of("status copy") == "ready at position 8, with 6 rows\n"
+  })
+}
+
 fn without_id(sealed: [u8]) -> List<u8> {
   segment = unseal(sealed) else panic("it's sound")
   seal.close(bytes.encode(Segment { ..segment, copy_id: none }))
@@ -173,6 +195,7 @@ fn without_id(sealed: [u8]) -> List<u8> {
 test "a copy from before segments had ids carries on, and still refuses a stray segment" {
   with_six_rows(() => {
     _ = output_of("capture live copy")
+    remove_file("copy/copy.id")
     write_file(path_of_segment(1), without_id(segment_bytes(1)))
     expect output_of("status copy") == "ready at position 8, with 6 rows\n"
 
