@@ -221,3 +221,14 @@ test "a follower carries on after the source and its copy are both restored" {
     expect_exact_copy()
   })
 }
+
+test "a copy's segments can't go in the source's own folder" {
+  with_source(() => {
+    _ = output_of("init data/segments")
+    capture = start_command("capture data/segments data")
+    wait(1s)
+    expect start_command("put data/segments 1 a b c").wait_for_exit(1m) == 0
+    expect capture.wait_for_exit(1m) == 1
+    expect capture.stderr() == "weave: the copy's segments can't go in the source's folder\n"
+  })
+}
