@@ -1,4 +1,5 @@
 import io
+import system
 import server/scenarios {
   read_file_bytes, run_command, set_disk_fault, start_command, wait, write_file,
 }
@@ -230,5 +231,21 @@ test "a copy's segments can't go in the source's own folder" {
     expect start_command("put data/segments 1 a b c").wait_for_exit(1m) == 0
     expect capture.wait_for_exit(1m) == 1
     expect capture.stderr() == "weave: the copy's segments can't go in the source's folder\n"
+  })
+}
+
+test "wherever a source and a copy are, a run ends, and the source takes writes meanwhile" {
+  with_source(() => {
+    source = each("a", "a/segments", "./a/segments/", "a/segments/segments")
+    folder = each(".", "a", "a/segments")
+    _ = output_of("init {source}")
+    _ = output_of("put {source} 1 a b c")
+    for command in ["capture {source} {folder}", "recopy {source} {folder} 1"] {
+      run = start_command("{command} --row-time 1m")
+      wait(1s)
+      expect start_command("put {source} 2 a b c").wait_for_exit(1s) == 0
+      is_shared = io.is_same_file(system.any_path(source), system.any_path("{folder}/segments"))
+      expect run.wait_for_exit(5m) == if is_shared { 1 } else { 0 }
+    }
   })
 }
