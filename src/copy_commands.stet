@@ -3,7 +3,7 @@ import error
 import io
 import tasks
 import ./capture { Engine }
-import ./change_log { reads_back_as }
+import ./change_log { ChangeLog, reads_back_as }
 import ./entries { Entry }
 import ./keys { KeyRange }
 import ./replica { Replica }
@@ -11,14 +11,25 @@ import ./segment_files { SegmentFiles }
 import ./sheets
 
 pub fn run_capture(source: Path, copy_folder: Path, options: capture.Options) {
-  log = change_log.open(source)
+  log = open_source(source, copy_folder)
   segment_files.create(copy_folder)
   drive(Engine.new(log, segment_files.open(copy_folder), options), none, options.follow)
 }
 
 pub fn recopy(source: Path, copy_folder: Path, range: KeyRange, options: capture.Options) {
-  log = change_log.open(source)
+  log = open_source(source, copy_folder)
   drive(Engine.new(log, segment_files.open(copy_folder), options), range, options.follow)
+}
+
+// A run locks both of these folders. If they were one, it would wait for itself, and so would every
+// writer.
+fn open_source(source: Path, copy_folder: Path) -> ChangeLog {
+  log = change_log.open(source)
+  if io.is_same_file(source, "{copy_folder}/segments") {
+    fail error.other("the copy's segments can't go in the source's folder")
+  }
+
+  log
 }
 
 // A run that follows the source gives up its turn during each pause, so a recopy can come between.
