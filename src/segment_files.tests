@@ -221,6 +221,13 @@ test "other files beside the segments are left out" {
   })
 }
 
+test "so is one whose number no copy could reach" {
+  with_four_segments(() => {
+    write_file("copy/segments/72057594037927936.seg", "x")
+    expect output_of("status copy") == "ready at position 13, with 5 rows\n"
+  })
+}
+
 test "a follower reports damage to an old segment, and isn't ready until it has made up for it" {
   with_six_rows(() => {
     follower = start_command("capture live copy --follow 1m")
