@@ -261,6 +261,9 @@ fn numbers_in(folder: Path) -> List<Size> {
 fn name_of(number: Size) -> Text { "{number.zero_pad(8)}.seg" }
 
 fn number_of(name: Str) -> Size? {
+  // Whatever a stray file is called, there are as many numbers again to carry on with.
+  claim if result is some(found) { Size.of(2 * found) is not none }
+
   number = try Size.of(try name.cut('.').0.parse_digits(10))
   if number >= 1 and name == name_of(number) { number } else { none }
 }
