@@ -260,10 +260,13 @@ fn numbers_in(folder: Path) -> List<Size> {
 
 fn name_of(number: Size) -> Text { "{number.zero_pad(8)}.seg" }
 
+// At a thousand segments a second, a copy would take 30,000 years to get this far.
+const highest_listed_number = 1_000_000_000_000_000
+
 fn number_of(name: Str) -> Size? {
   // Whatever a stray file is called, there are as many numbers again to carry on with.
   claim if result is some(found) { Size.of(2 * found) is not none }
 
   number = try Size.of(try name.cut('.').0.parse_digits(10))
-  if number >= 1 and name == name_of(number) { number } else { none }
+  if 1 <= number <= highest_listed_number and name == name_of(number) { number } else { none }
 }
