@@ -81,6 +81,10 @@ pub fn Engine.capture(edit self, suspect: KeyRange?) {
 
   var count = 0
   loop {
+    invariant every log: List<Entry> {
+      if reads_back_as(log) and before.reads_from(log) { @reads_from(log) }
+    }
+
     @log.check_continues(@files.replica.cursor)
     @follow_log()
     while @files.replica.pending.ranges.first() is some(wanted) and count != @options.chunks {

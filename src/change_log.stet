@@ -61,6 +61,11 @@ pub fn ChangeLog.head(self) -> Cursor {
 // A head can be seen just before it's durable, and a copy mustn't get ahead of what the source
 // would have after a power cut.
 pub fn ChangeLog.durable_head(self) -> Cursor {
+  claim if succeeds { last ChangeLog.head returned head and result == head }
+  claim if succeeds {
+    after ChangeLog.head returned _ { io.sync(path: @folder) returned _ }
+  }
+
   head = @head()
   io.sync(@folder)
   head
@@ -97,6 +102,11 @@ pub fn ChangeLog.append(self, take entries: List<Entry>) -> Cursor {
     io.save returned _
       and last ChangeLog.head returned head
       and result.position == head.position + entries.size
+  }
+
+  // The cursor that the writer gets is the head that was saved.
+  claim if succeeds {
+    last io.save(_, sealed, _) returned _ and sealed == seal.close(bytes.encode(result))
   }
 
   count = entries.size

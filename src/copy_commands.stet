@@ -69,6 +69,7 @@ pub fn export_rows(copy_folder: Path) {
       and identical(files.replica.inventory, rows)
   }
 
+  claim if succeeds { sheets.print_rows returned _ and io.print_error called }
   claim segment_files.open.calls.size <= 1
   claim before io.print_error(line) {
     last segment_files.open returned files and says_ready_at(line, files.replica.cursor.position)

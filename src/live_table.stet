@@ -34,6 +34,10 @@ pub fn LiveTable.refresh(edit self, source: ChangeLog) {
     if succeeds and reads_back_as(log) and (old self).agrees_with(log) { @agrees_with(log) }
   }
 
+  claim if succeeds {
+    last ChangeLog.head returned head and @position() == head.position
+  }
+
   var reader = source.reader(@applied, source.head())
   while reader.next() is some(batch) {
     invariant reader.at == @applied

@@ -72,6 +72,12 @@ claim before SegmentFiles.append(_, segment) {
 claim before Console.print(line) { copy_commands.is_honest(line) }
 
 fn run(command: Command) {
+  // Copying changes no row of the source.
+  claim before change_log.ChangeLog.append(_, entries) {
+    command is :put(..) | :delete(..) | :load(..) | :churn(..)
+      or every entry in entries { entry is :low_marker | :high_marker }
+  }
+
   match command {
     :init(source) => change_log.create(source.path())
     :put(source, key, name, location, status) => {
