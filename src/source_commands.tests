@@ -173,3 +173,18 @@ test "a put keeps any character, even one that's used to escape an argument's by
     expect output_of("dump live") == header + "1,{cell},{cell},{cell}\n"
   })
 }
+
+test "any cells come back from a load, a copy and an export as they went in" (cells: [Text; 3]) {
+  with_source(() => {
+    quoted = cells.map(cell => "\"" + cell.replace("\"", "\"\"") + "\"")
+    expect run_command("load live -", input: "{header}1,{quoted.join(",")}\n").exit_code == 0
+    _ = output_of("capture live copy")
+
+    expected = List.filled_by(3, at => {
+      is_plain = not cells[at].bytes.any(byte => byte is ',' | '"' | '\r' | '\n')
+      if is_plain and not cells[at].starts_with("\u{feff}") { cells[at] } else { quoted[at] }
+    })
+
+    expect run_command("export copy").stdout == "{header}1,{expected.join(",")}\n"
+  })
+}
