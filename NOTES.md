@@ -7,6 +7,14 @@
   the range has been read again. The alternative is to serve rows that someone has doubted.
 - **May the engine hold up a writer at all?** A marker is a write to the source's log, so a writer
   can wait for one, as it would for any other write. It never waits while a chunk is read or sealed.
+  But if a capture is suspended in the middle of a marker, as by Ctrl-Z, all writers wait until it's
+  resumed or killed. The alternative is a server that owns the log, and writes the markers on request.
+- **Should commits beyond the source's `head` be kept?** Here the next write or marker cuts them off.
+  That's right after a crash, but loses acknowledged changes if someone restores `head` alone. Keeping
+  them would let a write that failed turn up later, and refusing them would stop the source.
+- **Should a follower read its old segments again?** Here it only looks at their sizes and times, so it
+  can say "ready" of a copy that has decayed, though `status` and `export` don't. The alternative costs
+  a read of the whole copy in each round.
 - **Should a damaged source still take writes?** Here it doesn't, since they couldn't be read back. The
   price is that each writing command first reads the whole log, though it holds no lock meanwhile.
 
@@ -22,16 +30,24 @@
 
 ## Other rules that a user would notice
 - A put replaces the whole row. Deleting a key that has no row succeeds, and is logged.
+- Text that isn't UTF-8 is refused, by `put` as by `load`. A load ignores columns that it doesn't know.
+- `churn` holds a whole batch in memory, and `--batch` has no limit.
 - A load is one commit, so one bad row loads nothing. If a key is repeated, its last row wins.
 - A write that reports a disk error may still have been committed. It's safe to repeat.
 - A copy is "ready" as of its own position, however far the source has moved on since.
-- If a copy's newest segments are removed, it goes back to its earlier position, with no warning.
+- If a copy's newest segments are removed, it goes back to its earlier position, with no warning. A
+  range that they marked as suspect is trusted again.
+- A segment that can't be read at all fails every command on its copy, until it's removed.
+- Segments belong with their copy.id, so back up and restore a copy's whole folder.
+- A capture fails if its copy is removed or replaced during a round.
+- A copy may share the source's folder, but its segments/ can't be that folder.
 - `status` exits with 0 whether or not the copy is ready. So does a capture that `--chunks` stops.
 - With `--follow`, `--chunks` is the limit for each round.
 - One run at a time writes a copy, and the others wait. A follower lets them in during its pauses.
 - A follower prints the copy's state when that changes, and its losses too when they do.
 - A damaged or stray segment stays where it is, and is still reported after the copy has been made good.
-- A source that's been restored to before a copy's position is refused, and needs a new copy.
+- A source that's been restored to before a copy's position is refused, and needs a new copy, or one
+  that's been restored too.
 - A capture fails if a restore takes back what its open chunk read. The next one reads that again.
 - Damage to the source's own files is reported, and never repaired. But a capture with no range to copy
   only reads the log from its own position, and `churn` only checks the whole log as it starts.
