@@ -5,10 +5,6 @@
   0 to 2^63 - 1, and a row has a name, a location and a status, which may be any text.
 - **Is a copy ready while a suspect range is being recopied?** Here it isn't, so reports wait until
   the range has been read again. The alternative is to serve rows that someone has doubted.
-- **May the engine hold up a writer at all?** A marker is a write to the source's log, so a writer
-  can wait for one, as it would for any other write. It never waits while a chunk is read or sealed.
-  But if a capture is suspended in the middle of a marker, as by Ctrl-Z, all writers wait until it's
-  resumed or killed. The alternative is a server that owns the log, and writes the markers on request.
 - **Should commits beyond the source's `head` be kept?** Here the next write or marker cuts them off.
   That's right after a crash, but loses acknowledged changes if someone restores `head` alone. Keeping
   them would let a write that failed turn up later, and refusing them would stop the source.
@@ -26,7 +22,8 @@
 5. A kill or a power cut loses no acknowledged change and no sealed work, and the next run carries on.
 6. A sealed segment is never changed or removed, and a damaged one is never believed. Nor is one
    that doesn't belong with those before it.
-7. The source takes writes all the while it's being copied.
+7. The source takes writes all the while it's being copied, even if someone presses Ctrl-Z on the
+   capture, or on any other command that writes to it.
 
 ## Other rules that a user would notice
 - A put replaces the whole row. Deleting a key that has no row succeeds, and is logged.
@@ -34,6 +31,8 @@
 - `churn` holds a whole batch in memory, and `--batch` has no limit.
 - A load is one commit, so one bad row loads nothing. If a key is repeated, its last row wins.
 - A write that reports a disk error may still have been committed. It's safe to repeat.
+- A writer may wait for a marker's commit, as for any other. It never waits while a chunk is read or sealed.
+- A suspended capture or recopy still holds up other runs on the same copy, unless it's between rounds.
 - A copy is "ready" as of its own position, however far the source has moved on since.
 - If a copy's newest segments are removed, it goes back to its earlier position, with no warning. A
   range that they marked as suspect is trusted again.

@@ -8,6 +8,7 @@ import bytes
 import crc
 import error
 import io
+import ./ctrl_z
 import ./entries { Batch, Cursor, Entry, Span }
 import ./inventory { Inventory }
 import ./seal
@@ -32,9 +33,10 @@ pub fn create(folder: Path) {
   if has_commits and (io.stat("{folder}/log")?.size else 0) == 0 { fail damaged("{folder}/log") }
 
   io.make_folders(folder)
-  appender = io.open_appender("{folder}/log")
-  if appender.size > 0 { fail error.other("{folder} already has a change log") }
-  io.save("{folder}/head", seal.close(bytes.encode(Cursor {})))
+  ChangeLog { folder }.in_turn(appender => {
+    if appender.size > 0 { fail error.other("{folder} already has a change log") }
+    io.save("{folder}/head", seal.close(bytes.encode(Cursor {})))
+  })
 }
 
 pub fn open(folder: Path) -> ChangeLog {
@@ -115,19 +117,35 @@ pub fn ChangeLog.append(self, take entries: List<Entry>) -> Cursor {
   frame.put_le64(u64(payload.size))
   frame.extend(payload)
 
-  var appender = @take_turn()
-  head = @head()
-  if not ends_a_frame(appender.file, head) { fail damaged("{@folder}/log") }
-  checksum = crc.crc64(head.checksum, frame)
-  frame.put_le64(checksum)
-  appender.cut_to(head.offset)
-  appender.add(frame)
-  appender.sync()
+  @in_turn((edit appender) => {
+    head = @head()
+    if not ends_a_frame(appender.file, head) { fail damaged("{@folder}/log") }
+    checksum = crc.crc64(head.checksum, frame)
+    frame.put_le64(checksum)
+    appender.cut_to(head.offset)
+    appender.add(frame)
+    appender.sync()
 
-  end = Cursor { position: head.position + count, offset: appender.size, checksum }
-  io.save("{@folder}/head", seal.close(bytes.encode(end)))
-  _ = take appender  // Other writers have to wait until the head is saved.
-  end
+    end = Cursor { position: head.position + count, offset: appender.size, checksum }
+    io.save("{@folder}/head", seal.close(bytes.encode(end)))
+    end
+  })
+}
+
+// Runs `work` while the other writers wait, so Ctrl-Z can't suspend it. A run that's still waiting
+// for its turn gives up its place at a Ctrl-Z, and lines up again when it's resumed.
+fn ChangeLog.in_turn<R: Owned, E>(self, work: fn(edit io.Appender) -> R fails E) -> R {
+  loop {
+    finished = ctrl_z.put_off(() => {
+      var appender = ctrl_z.cancels(() => @take_turn()) catch io.Error { reason: :canceled, .. } {
+        return none
+      }
+
+      some(work(edit appender))
+    })
+
+    return finished else continue
+  }
 }
 
 // Locks aren't fair, so a busy writer could take the log's again before a marker ever got it. The

@@ -6,6 +6,7 @@ import ./change_log
 import ./churn
 import ./copy_commands
 import ./copy_ids
+import ./ctrl_z
 import ./entries { Entry }
 import ./keys { AssetKey, KeyRange }
 import ./segment_files { SegmentFiles }
@@ -55,6 +56,11 @@ claim never uses files except [
   change_log.create,
   change_log.ChangeLog.append,
 ]
+
+// The source's locks are only taken while Ctrl-Z is being put off. The one other lock is a copy's.
+claim never uses io.open_appender except [change_log.ChangeLog.take_turn]
+claim never uses io.lock except [change_log.ChangeLog.take_turn, segment_files.wait_for_lock]
+claim before change_log.ChangeLog.take_turn(_) inside ctrl_z.put_off { ctrl_z.suspend never called }
 
 // Whichever command seals it, a segment holds just what the log has in its span, and its chunk has
 // the range's exact rows at the span's end.
