@@ -76,3 +76,9 @@ fn replayed(log: Str, position: Int) -> Text {
 
   "key,name,location,status\n" + lines.keys().sorted().map(number => lines[number]).join("")
 }
+
+// What a command should say if it has kept that many commits from beyond the head.
+pub fn recovery_notice(count: Int) -> Text {
+  if count == 0 { return "" }
+  "weave: recovered {count} commit{if count == 1 { "" } else { "s" }} from beyond the source's head\n"
+}

@@ -1,12 +1,26 @@
 // Commits that lie beyond the source's head, because it was put back or their writer failed.
-import server/scenarios { CommandResult, read_file_bytes, run_command, write_file }
-import ./helpers { expect_exact_copy, output_of, refusal_of, with_source }
+import sim
+import tasks
+import server/scenarios {
+  CommandResult, power_loss, read_file_bytes, run_command, set_disk_fault, start_command, wait,
+  write_file,
+}
+import ./helpers { damage, expect_exact_copy, output_of, recovery_notice, refusal_of, with_source }
 
 with scenarios
 
 const header = "key,name,location,status\n"
 
 fn bytes_of(path: Str) -> List<u8> { read_file_bytes(path) else panic("there's such a file") }
+
+// Puts a row for each key, and then puts back the head from before them.
+fn put_beyond_head(keys: [Int]) {
+  old_head = bytes_of("live/head")
+  for key in keys { _ = output_of("put live {key} a b c") }
+  write_file("live/head", old_head)
+}
+
+fn rows_of(keys: [Int]) -> Text { header + keys.map(key => "{key},a,b,c\n").join("") }
 
 test "a write after an old head is put back keeps the later commits" {
   with_source(() => {
@@ -36,6 +50,168 @@ test "a copy that's ahead of an old head carries on with no recopy, after the ne
 
     expect run_command("put live 4 a b c").exit_code == 0
     expect output_of("capture live copy") == "ready at position 6, with 4 rows\n"
+    expect_exact_copy()
+  })
+}
+
+type UpToThree = Int where 0 <= it <= 3
+type Mishap = nothing | cut(at: u16) | flipped(at: u16) | added(junk: List<u8>)
+
+test "any writer keeps just the sound commits that follow on from the head, and goes after them" (
+  sizes: [UpToThree; 3],
+  restored: UpToThree,
+  mishap: Mishap,
+) {
+  with_source(() => {
+    // The head, the log's size and the printed log, after each number of commits.
+    var history: List<(List<u8>, Size, Text)> = [(bytes_of("live/head"), 0, output_of("log live"))]
+    for commit, size in sizes {
+      write_file("rows", rows_of(List.filled_by(size, row => commit + row)))
+      _ = output_of("load live rows")
+      history.push((bytes_of("live/head"), bytes_of("live/log").size, output_of("log live")))
+    }
+
+    (old_head, start, _) = history[restored]
+    write_file("live/head", old_head)
+    log = bytes_of("live/log")
+    var sound_size = log.size
+    if mishap is :cut(at) | :flipped(at) and start < log.size {
+      sound_size = start + Int(at) % (log.size - start)
+      if mishap is :cut(_) {
+        write_file("live/log", log[..sound_size])
+      } else {
+        damage("live/log", sound_size)
+      }
+    }
+
+    if mishap is :added(junk) { write_file("live/log", log + junk) }
+
+    write_file("rows", rows_of([9]))
+    (command, entries) = each(
+      ("put live 9 a b c", 1),
+      ("delete live 1", 1),
+      ("load live rows", 1),
+      ("churn live --commits 2", 2),
+      ("capture live copy", 2),
+    )
+
+    outcome = run_command(command)
+    kept = history.count(((_, size, _)) => size <= sound_size) - 1
+    expect (outcome.exit_code, outcome.stderr) == (0, recovery_notice(kept - restored))
+
+    (earlier, printed) = (history[kept].2, output_of("log live"))
+    expect printed.starts_with(earlier) and printed.lines().size == earlier.lines().size + entries
+    expect outcome.stdout.contains("at position {printed.lines().size - 1}")
+    if command.starts_with("capture") { expect_exact_copy() }
+  })
+}
+
+// `try_load` loads the keys 3 and 4, on top of acknowledged ones that are beyond the head. The next
+// commit has to keep all of those, and the load whole or not at all, even through a power cut.
+fn expect_nothing_lost(acknowledged: [Int], try_load: fn(Str) -> CommandResult) {
+  put_beyond_head(acknowledged)
+  old_head = bytes_of("live/head")
+  write_file("rows", rows_of([3, 4]))
+  load = try_load("load live rows")
+  has_head_moved = bytes_of("live/head") != old_head
+  next = run_command("put live 5 a b c")
+  power_loss()
+
+  rows = output_of("dump live")
+  is_loaded = load.exit_code == 0 or has_head_moved or rows.contains("\n3,")
+  keys = if is_loaded { acknowledged + [3, 4, 5] } else { acknowledged + [5] }
+  recovered = if has_head_moved { 0 } else { acknowledged.size + Int(is_loaded) }
+  expect rows == rows_of(keys)
+  expect next == CommandResult {
+    stdout: "committed at position {keys.size}\n",
+    stderr: recovery_notice(recovered),
+  }
+}
+
+test "whatever fails in a write, it cuts off no commit, and turns up whole and once if at all" {
+  with_source(() => {
+    expect_nothing_lost([1, 2][..each(0, 2)], load => simulate(() => run_command(load)))
+  })
+}
+
+test "nothing is lost if the disk goes on failing until a write has ended" {
+  with_source(() => {
+    expect_nothing_lost([1, 2], load => {
+      fault = if each(true, false) {
+        scenarios.DiskFault.error_after(each(0..4))
+      } else {
+        each(scenarios.DiskFault.full, :error)
+      }
+
+      set_disk_fault(fault, optional: true)
+      outcome = run_command(load)
+      set_disk_fault(:ok)
+      outcome
+    })
+  })
+}
+
+test "of several writers at once, just one recovers the commits" {
+  with_source(() => {
+    put_beyond_head([1, 2])
+    commands: List<Text> = ["put live 3 a b c", "put live 4 a b c", "capture live copy"]
+    outcomes = simulate(only: [], () => tasks.map(commands, command => run_command(command)))
+    expect outcomes.all(outcome => outcome.exit_code == 0)
+
+    // A run says so if it has to wait ten seconds for its turn.
+    errors = outcomes.map(outcome => outcome.stderr).join("")
+    expect errors.lines().filter(line => not line.starts_with("waiting for "))
+      == recovery_notice(2).lines()
+    expect output_of("dump live") == rows_of([1, 2, 3, 4])
+    expect_exact_copy()
+  })
+}
+
+test "commits that are recovered while a chunk is open win over the rows that it read" {
+  with_source(() => {
+    var heads: List<List<u8>> = [bytes_of("live/head")]
+    for key in [1, 2] {
+      _ = output_of("put live {key} old old old")
+      heads.push(bytes_of("live/head"))
+    }
+
+    capture = start_command("capture live copy --row-time 1m")
+    wait(1s)
+    for change in ["put live 1 a b c", "delete live 2", "put live 3 a b c"] {
+      heads.push(bytes_of("live/head"))
+      _ = output_of(change)
+    }
+
+    // Either a write recovers them, or the high marker does.
+    position = each(0..6)
+    write_file("live/head", heads[position])
+    writer = if each(true, false) { run_command("delete live 9") } else { CommandResult {} }
+    expect capture.wait_for_exit(10m) == 0
+    expect writer.stderr + capture.stderr() == recovery_notice(6 - position)
+    expect run_command("export copy").stdout == rows_of([1, 3])
+    expect_exact_copy()
+  })
+}
+
+test "an old head loses nothing, before whichever of a capture's file operations it's put back" {
+  with_source(() => {
+    old_head = bytes_of("live/head")
+    for key in [1, 2] { _ = output_of("put live {key} a b c") }
+    operation = each(1..=200)
+    (outcome, restore) = sim.pause_at_file_operation(
+      operation,
+      1s,
+      () => run_command("capture live copy"),
+      _ => write_file("live/head", old_head),
+    )
+
+    if operation == 200 { expect restore is none }  // So no operation was left out.
+    expect run_command("delete live 1").exit_code == 0
+
+    // A capture goes by the head as it reads, so it may have had to stop.
+    if outcome.exit_code == 0 { expect_exact_copy() } else { _ = refusal_of("export copy") }
+    _ = output_of("capture live copy")
+    expect run_command("export copy").stdout == rows_of([2])
     expect_exact_copy()
   })
 }
