@@ -5,9 +5,6 @@
   0 to 2^63 - 1, and a row has a name, a location and a status, which may be any text.
 - **Is a copy ready while a suspect range is being recopied?** Here it isn't, so reports wait until
   the range has been read again. The alternative is to serve rows that someone has doubted.
-- **Should commits beyond the source's `head` be kept?** Here the next write or marker cuts them off.
-  That's right after a crash, but loses acknowledged changes if someone restores `head` alone. Keeping
-  them would let a write that failed turn up later, and refusing them would stop the source.
 - **Should a follower read its old segments again?** Here it only looks at their sizes and times, so it
   can say "ready" of a copy that has decayed, though `status` and `export` don't. The alternative costs
   a read of the whole copy in each round.
@@ -18,19 +15,26 @@
 1. A row from a chunk never overrides a newer change.
 2. A row from a chunk never revives a deleted row.
 3. The copy is called ready only when every key range is covered.
-4. A ready copy equals the source exactly, at the log position that it states.
+4. A ready copy equals the source exactly, at the log position that it states, also when commits are
+   recovered while a chunk is open.
 5. A kill or a power cut loses no acknowledged change and no sealed work, and the next run carries on.
 6. A sealed segment is never changed or removed, and a damaged one is never believed. Nor is one
    that doesn't belong with those before it.
 7. The source takes writes all the while it's being copied, even if someone presses Ctrl-Z on the
    capture, or on any other command that writes to it.
+8. No command cuts off a whole, sound commit that follows on from the head.
 
 ## Other rules that a user would notice
 - A put replaces the whole row. Deleting a key that has no row succeeds, and is logged.
 - Text that isn't UTF-8 is refused, by `put` as by `load`. A load ignores columns that it doesn't know.
 - `churn` holds a whole batch in memory, and `--batch` has no limit.
 - A load is one commit, so one bad row loads nothing. If a key is repeated, its last row wins.
-- A write that reports a disk error may still have been committed. It's safe to repeat.
+- A write that reports a disk error may still have been committed, or may be recovered later. Repeating
+  it gives the same rows, though the log may then have it twice.
+- The "recovered" line counts commits, including markers and empty loads. It's only printed once the
+  commit that goes after them has succeeded.
+- Between the return of an old `head` and the next write or marker, a capture or a follower that has
+  gone past that head fails, and may call the log damaged. After that write, a new run carries on.
 - A writer may wait for a marker's commit, as for any other. It never waits while a chunk is read or sealed.
 - A suspended capture or recopy still holds up other runs on the same copy, unless it's between rounds.
 - A copy is "ready" as of its own position, however far the source has moved on since.

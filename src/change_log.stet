@@ -2,8 +2,9 @@
 //
 // `log` is a run of frames, one for each batch: an 8-byte length, the batch, and the CRC-64 of
 // every length and batch so far. `head` is a sealed cursor that says where the committed frames
-// end. Replacing `head` is what commits a batch. So readers need no lock, whatever lies beyond the
-// head is an unfinished write, and a bad frame before it is damage.
+// end. Replacing `head` is what commits a batch. So readers need no lock, and a bad frame before
+// the head is damage. Sound frames beyond it are left by a write that failed, or by putting back an
+// old head. The files can't tell which, so the next write keeps them.
 import bytes
 import crc
 import error
@@ -86,24 +87,29 @@ pub fn ChangeLog.check_continues(self, cursor: Cursor) {
   }
 }
 
-// Commits the entries, and returns the cursor after them.
+// Commits the entries after any sound frames beyond the head, and returns the cursor after them.
 pub fn ChangeLog.append(self, take entries: List<Entry>) -> Cursor {
-  // The head only moves once the frame is durable, and nothing before the old head is cut off.
+  // The head only moves once the frame is durable.
   claim before io.save(_, _, durable) {
     durable
       and io.Appender.add returned _
       and after io.Appender.add returned _ { io.Appender.sync returned _ }
   }
 
-  claim before io.Appender.cut_to(_, size) {
-    last ChangeLog.head returned head and size == head.offset
+  // Nothing before the head is cut off, and the cut is made where no sound frame follows on.
+  claim before io.Appender.cut_to(appender, size) {
+    last ChangeLog.head returned head
+      and size >= head.offset
+      and last read_frame(_, at, limit) returned none
+      and (at.offset, limit) == (size, appender.size)
+      and is_reached_from(head, at)
   }
 
   claim before ChangeLog.head(_) { ChangeLog.take_turn returned _ }
   claim if succeeds {
     io.save returned _
-      and last ChangeLog.head returned head
-      and result.position == head.position + entries.size
+      and last read_frame(_, at, _) returned none
+      and result.position == at.position + entries.size
   }
 
   // The cursor that the writer gets is the head that was saved.
@@ -117,19 +123,46 @@ pub fn ChangeLog.append(self, take entries: List<Entry>) -> Cursor {
   frame.put_le64(u64(payload.size))
   frame.extend(payload)
 
-  @in_turn((edit appender) => {
+  (committed, recovered) = @in_turn((edit appender) => {
     head = @head()
     if not ends_a_frame(appender.file, head) { fail damaged("{@folder}/log") }
-    checksum = crc.crc64(head.checksum, frame)
+    (start, kept) = pass_sound_frames(appender.file, head, appender.size)
+    checksum = crc.crc64(start.checksum, frame)
     frame.put_le64(checksum)
-    appender.cut_to(head.offset)
+    appender.cut_to(start.offset)
     appender.add(frame)
     appender.sync()
 
-    end = Cursor { position: head.position + count, offset: appender.size, checksum }
+    end = Cursor { position: start.position + count, offset: appender.size, checksum }
     io.save("{@folder}/head", seal.close(bytes.encode(end)))
-    end
+    (end, kept)
   })
+
+  // Printing can block, so it waits until the turn is over.
+  if recovered > 0 {
+    commits = recovered.with_noun("commit", "commits")
+    io.print_error("weave: recovered {commits} from beyond the source's head")
+  }
+
+  committed
+}
+
+// Returns where the run of sound frames that follows on from the head ends, and how many it has.
+fn pass_sound_frames(file: io.File, head: Cursor, limit: Size) -> (Cursor, Int) {
+  var at = head, count = 0
+  while read_frame(file, at, limit) is some((_, end)) {
+    invariant at.offset >= head.offset and is_reached_from(head, at)
+
+    at = end
+    count += 1
+  }
+
+  (at, count)
+}
+
+// The cursor is the head, or the end of a sound frame that has been read.
+spec fn is_reached_from(head: Cursor, at: Cursor) -> Bool {
+  at == head or any read_frame returned frame { frame is some((_, end)) and end == at }
 }
 
 // Runs `work` while the other writers wait, so Ctrl-Z can't suspend it. A run that's still waiting

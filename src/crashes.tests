@@ -1,15 +1,20 @@
 // The whole program against kills, power cuts, failing disks and other runs.
 import tasks
 import server/scenarios { power_loss, read_file_bytes, run_command, start_command, wait }
-import ./helpers { expect_exact_copy, output_of, with_six_rows }
+import ./helpers { expect_exact_copy, output_of, recovery_notice, with_six_rows }
 
 with scenarios
 
 // What a user does after trouble. The change comes first so that, if the source had lost entries
 // that the copy had seen, it would take their place.
-fn expect_recovery() {
+fn expect_recovery(may_have_failed: Bool = true) {
   if output_of("status copy").starts_with("ready") { expect_exact_copy() }
-  _ = output_of("put live 15 bed ward new")
+
+  // A run that failed may have left one commit beyond the head.
+  put = run_command("put live 15 bed ward new")
+  expect put.exit_code == 0
+  expect put.stderr == "" or (may_have_failed and put.stderr == recovery_notice(1))
+
   _ = output_of("capture live copy")
   power_loss()
   expect_exact_copy()
@@ -82,6 +87,6 @@ test "two captures, a recopy, a writer and a reader can all run at once" (seed: 
     }
 
     expect_exact_copy()
-    expect_recovery()
+    expect_recovery(may_have_failed: false)
   })
 }

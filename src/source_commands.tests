@@ -85,7 +85,9 @@ test "whatever fails, a change is committed whole or not at all" {
   with_source(() => {
     _ = output_of("put live 1 a b c")
     write_file("rows", header + "2,d,e,f\n3,g,h,i\n")
-    check_all_or_nothing(each("put live 2 d e f", "load live rows"), reads: ["log live"])
+
+    // The log may have a repeated change twice. recovery.tests checks what's in it.
+    check_all_or_nothing(each("put live 2 d e f", "load live rows"), reads: ["dump live"])
   })
 }
 
