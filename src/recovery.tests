@@ -215,3 +215,17 @@ test "an old head loses nothing, before whichever of a capture's file operations
     expect_exact_copy()
   })
 }
+
+// If a sync fails and so does the cut after it, a frame reads back though it isn't on the disk.
+test "nothing is lost if any two of a write's changes to the disk fail in a row" {
+  with_source(() => {
+    expect_nothing_lost([1, 2][..each(2, 0)], load => {
+      earlier = each(0..=12)
+      scenarios.main_host().edit_disk((edit disk) => { disk.failing_changes = [earlier, 0] })
+      outcome = run_command(load)
+      scenarios.main_host().edit_disk((edit disk) => { disk.failing_changes = [] })
+      if earlier == 12 { expect outcome.exit_code == 0 }  // So no change was left out.
+      outcome
+    })
+  })
+}
