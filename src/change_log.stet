@@ -132,6 +132,7 @@ pub fn ChangeLog.append(self, take entries: List<Entry>) -> Cursor {
     appender.cut_to(start.offset)
     appender.add(frame)
     appender.sync()
+    _locked_copy = if kept > 0 { @replace_with_copy(appender.file) } else { none }
 
     end = Cursor { position: start.position + count, offset: appender.size, checksum }
     io.save("{@folder}/head", seal.close(bytes.encode(end)))
@@ -145,6 +146,30 @@ pub fn ChangeLog.append(self, take entries: List<Entry>) -> Cursor {
   }
 
   committed
+}
+
+// A frame beyond the head may be one whose sync failed. It still reads back, but no later sync of
+// that file saves it, so the log moves to a new one. Other writers wait until the result is
+// dropped. Returns none if there's no room, since that mustn't stop the source from taking writes.
+fn ChangeLog.replace_with_copy(self, log: io.File) -> io.File? {
+  path: Path = "{@folder}/log.new"
+  file = locked_copy(log, path, "{@folder}/log") catch e {
+    io.remove(path)
+    if e.reason is :full { return none }
+    fail e
+  }
+
+  io.rename(path, "{@folder}/log")
+  file
+}
+
+fn locked_copy(original: io.File, path: Path, replacing: Path) -> io.File {
+  io.remove(path, durable: false)  // A run that was killed may have left one.
+  file = io.create_new(path, replacing)
+  file.lock()
+  original.read_with(piece => file.add(piece))
+  file.sync()
+  file
 }
 
 // Returns where the run of sound frames that follows on from the head ends, and how many it has.

@@ -61,6 +61,7 @@ claim never uses files except [
 claim never uses io.open_appender except [change_log.ChangeLog.take_turn]
 claim never uses io.lock except [change_log.ChangeLog.take_turn, segment_files.wait_for_lock]
 claim before change_log.ChangeLog.take_turn(_) inside ctrl_z.put_off { ctrl_z.suspend never called }
+claim before change_log.locked_copy(_, _, _) inside ctrl_z.put_off { ctrl_z.suspend never called }
 
 // Whichever command seals it, a segment holds just what the log has in its span, and its chunk has
 // the range's exact rows at the span's end.

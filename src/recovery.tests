@@ -2,8 +2,8 @@
 import sim
 import tasks
 import server/scenarios {
-  CommandResult, power_loss, read_file_bytes, run_command, set_disk_fault, start_command, wait,
-  write_file,
+  CommandResult, DiskFault, check_concurrent, main_host, power_loss, read_file_bytes, run_command,
+  set_disk_fault, start_command, wait, write_file,
 }
 import ./helpers { damage, expect_exact_copy, output_of, recovery_notice, refusal_of, with_source }
 
@@ -138,9 +138,9 @@ test "nothing is lost if the disk goes on failing until a write has ended" {
   with_source(() => {
     expect_nothing_lost([1, 2], load => {
       fault = if each(true, false) {
-        scenarios.DiskFault.error_after(each(0..4))
+        DiskFault.error_after(each(0..4))
       } else {
-        each(scenarios.DiskFault.full, :error)
+        each(DiskFault.full, :error)
       }
 
       set_disk_fault(fault, optional: true)
@@ -220,12 +220,31 @@ test "an old head loses nothing, before whichever of a capture's file operations
 test "nothing is lost if any two of a write's changes to the disk fail in a row" {
   with_source(() => {
     expect_nothing_lost([1, 2][..each(2, 0)], load => {
-      earlier = each(0..=12)
-      scenarios.main_host().edit_disk((edit disk) => { disk.failing_changes = [earlier, 0] })
+      earlier = each(0..=20)
+      main_host().edit_disk((edit disk) => { disk.failing_changes = [earlier, 0] })
       outcome = run_command(load)
-      scenarios.main_host().edit_disk((edit disk) => { disk.failing_changes = [] })
-      if earlier == 12 { expect outcome.exit_code == 0 }  // So no change was left out.
+      main_host().edit_disk((edit disk) => { disk.failing_changes = [] })
+      if earlier == 20 { expect outcome.exit_code == 0 }  // So no change was left out.
       outcome
     })
+  })
+}
+
+test "commits are recovered even if there's no room for a second copy of the log" {
+  with_source(() => {
+    _ = output_of("churn live --commits 1 --batch 2000")
+    put_beyond_head([1])
+    main_host().edit_disk((edit disk) => { disk.free_bytes = 20_000 })
+    expect bytes_of("live/log").size > 20_000
+    expect run_command("delete live 1")
+      == CommandResult { stdout: "committed at position 2002\n", stderr: recovery_notice(1) }
+    expect read_file_bytes("live/log.new") is none
+  })
+}
+
+test "a write that recovers commits and another command act as if one ran after the other" {
+  with_source(() => {
+    put_beyond_head([1, 2])
+    check_concurrent("put live 3 a b c", each("delete live 1", "log live"), reads: ["log live"])
   })
 }
