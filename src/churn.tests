@@ -1,5 +1,5 @@
 import tasks
-import server/scenarios
+import server/scenarios { run_command }
 import ./helpers { output_of, with_source }
 
 with scenarios
@@ -26,5 +26,14 @@ test "three writers at once lose none of each other's changes" {
 
     expect output_of("put live 1 a b c") == "committed at position 13\n"
     expect output_of("log live").lines().size == 14
+  })
+}
+
+test "a batch of over a million is a wrong command line, and commits nothing" {
+  with_source(() => {
+    outcome = run_command("churn live --commits 1 --batch {each(1_000_000_000_000, 1_000_001)}")
+    expect (outcome.exit_code, outcome.stdout) == (2, "")
+    expect outcome.stderr.lines()[0].contains("--batch")
+    expect output_of("put live 1 Pump ICU ready") == "committed at position 1\n"
   })
 }
