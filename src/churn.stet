@@ -21,6 +21,9 @@ const names: List<Text> = ["Infusion pump", "Ventilator", "Defibrillator", "Bed"
 const statuses: List<Text> = ["ready", "in use", "cleaning", "in repair"]
 
 pub fn run(source: Path, options: Options) {
+  // Whatever the options are, no commit holds more than a million changes in memory.
+  claim before change_log.ChangeLog.append(_, entries) { entries.size <= 1_000_000 }
+
   log = change_log.open_to_write(source)
   var rng = random.new(options.seed), position = 0
   for _ in 0..options.commits {
