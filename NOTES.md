@@ -27,7 +27,7 @@
 ## Other rules that a user would notice
 - A put replaces the whole row. Deleting a key that has no row succeeds, and is logged.
 - Text that isn't UTF-8 is refused, by `put` as by `load`. A load ignores columns that it doesn't know.
-- `churn` holds a whole batch in memory, and `--batch` has no limit.
+- `churn` holds a whole batch in memory, so a `--batch` over 1,000,000 is a wrong command line.
 - A load is one commit, so one bad row loads nothing. If a key is repeated, its last row wins.
 - A write that reports a disk error may still have been committed, or may be recovered later. Repeating
   it gives the same rows, though the log may then have it twice.

@@ -6,10 +6,11 @@ import ./change_log
 import ./entries { Entry, Item }
 
 pub type Count = Int where 1 <= it, "must be 1 or more"
+pub type BatchSize = Count where it <= 1_000_000, "must be 1,000,000 or less"
 
 pub data Options {
   commits: Count = 100,  // how many commits to make
-  batch: Count = 1,      // how many changes go in each
+  batch: BatchSize = 1,  // how many changes go in each, up to 1,000,000
   keys: Count = 1000,    // change keys below this
   pause: Duration = 0s,  // how long to wait after each commit
   seed: Int = 1,         // the same seed makes the same changes
