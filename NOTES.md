@@ -1,16 +1,5 @@
 # Notes
 
-## Open questions about the spec
-- **What does a row look like?** The spec doesn't say. A key is an asset number, a whole number from
-  0 to 2^63 - 1, and a row has a name, a location and a status, which may be any text.
-- **Is a copy ready while a suspect range is being recopied?** Here it isn't, so reports wait until
-  the range has been read again. The alternative is to serve rows that someone has doubted.
-- **Should a follower read its old segments again?** Here it only looks at their sizes and times, so it
-  can say "ready" of a copy that has decayed, though `status` and `export` don't. The alternative costs
-  a read of the whole copy in each round.
-- **Should a damaged source still take writes?** Here it doesn't, since they couldn't be read back. The
-  price is that each writing command first reads the whole log, though it holds no lock meanwhile.
-
 ## Rules that must always hold
 1. A row from a chunk never overrides a newer change.
 2. A row from a chunk never revives a deleted row.
@@ -25,6 +14,8 @@
 8. No command cuts off a whole, sound commit that follows on from the head.
 
 ## Other rules that a user would notice
+- A key is an asset number, a whole number from 0 to 2^63 - 1, and a row has a name, a location and a
+  status, which may be any text.
 - A put replaces the whole row. Deleting a key that has no row succeeds, and is logged.
 - Text that isn't UTF-8 is refused, by `put` as by `load`. A load ignores columns that it doesn't know.
 - `churn` holds a whole batch in memory, so a `--batch` over 1,000,000 is a wrong command line.
@@ -38,9 +29,11 @@
 - A writer may wait for a marker's commit, as for any other. It never waits while a chunk is read or sealed.
 - A suspended capture or recopy still holds up other runs on the same copy, unless it's between rounds.
 - A copy is "ready" as of its own position, however far the source has moved on since.
+- A copy isn't ready while a suspect range is being recopied.
 - If a copy's newest segments are removed, it goes back to its earlier position, with no warning. A
   range that they marked as suspect is trusted again.
-- A segment that can't be read at all fails every command on its copy, until it's removed.
+- A segment that can't be read at all fails every command on its copy, until it's removed. The message
+  names its file.
 - Segments belong with their copy.id, so back up and restore a copy's whole folder.
 - A capture fails if its copy is removed or replaced during a round.
 - A copy may share the source's folder, but its segments/ can't be that folder.
@@ -48,10 +41,13 @@
 - With `--follow`, `--chunks` is the limit for each round.
 - One run at a time writes a copy, and the others wait. A follower lets them in during its pauses.
 - A follower prints the copy's state when that changes, and its losses too when they do.
+- A follower doesn't read its old segments again, unless their sizes or times change. So it can say
+  "ready" of a copy that has decayed, though `status` and `export` don't.
 - A damaged or stray segment stays where it is, and is still reported after the copy has been made good.
 - A source that's been restored to before a copy's position is refused, and needs a new copy, or one
   that's been restored too.
 - A capture fails if a restore takes back what its open chunk read. The next one reads that again.
+- A damaged source takes no writes.
 - Damage to the source's own files is reported, and never repaired. But a capture with no range to copy
   only reads the log from its own position, and `churn` only checks the whole log as it starts.
 - `init` can be repeated until the source's first commit.

@@ -83,3 +83,18 @@ test "a recopy from a damaged source leaves a good copy as it was" {
     expect exported.exit_code == 0 and run_command("export copy") == exported
   })
 }
+
+test "a segment that can't be read at all fails the command, which names its file" {
+  with_six_rows(() => {
+    _ = output_of("capture live copy")
+    scenarios.write_file("copy/segments/00000002.seg/stray", "")
+    command = each(
+      "status copy",
+      "export copy",
+      "verify live copy",
+      "capture live copy",
+      "recopy live copy 1",
+    )
+    expect refusal_of(command) == "weave: \"copy/segments/00000002.seg\": it's a folder\n"
+  })
+}
