@@ -1,5 +1,5 @@
 // A suspended process keeps its locks, so Ctrl-Z has to wait until the source's have been let go.
-import sockets { SignalQueue }
+import sockets
 import tasks
 import unix { Process, ProcessControl }
 
