@@ -87,7 +87,7 @@ test "a recopy from a damaged source leaves a good copy as it was" {
 test "a segment that can't be read at all fails the command, which names its file" {
   with_six_rows(() => {
     _ = output_of("capture live copy")
-    scenarios.write_file("copy/segments/00000002.seg/stray", "")
+    write_file("copy/segments/00000002.seg/stray", "")
     command = each(
       "status copy",
       "export copy",
