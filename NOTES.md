@@ -5,13 +5,16 @@
 2. A row from a chunk never revives a deleted row.
 3. The copy is called ready only when every key range is covered.
 4. A ready copy equals the source exactly, at the log position that it states, also when commits are
-   recovered while a chunk is open.
+   recovered while a chunk is open, and after any mix of captures, recopies, damage and compactions.
 5. A kill or a power cut loses no acknowledged change and no sealed work, and the next run carries on.
-6. A sealed segment is never changed or removed, and a damaged one is never believed. Nor is one
-   that doesn't belong with those before it.
+6. A sealed segment is never changed, and only compaction removes one. A damaged one is never believed.
+   Nor is one that's from another copy, or that neither follows on from those before it nor replaces them.
 7. The source takes writes all the while it's being copied, even if someone presses Ctrl-Z on the
    capture, or on any other command that writes to it.
 8. No command cuts off a whole, sound commit that follows on from the head.
+9. Compaction never changes a copy's rows, position or readiness, as any reader sees them, even if
+   it's interrupted. It never makes a reader wait, fail or report a loss, and never writes to the source.
+10. A segment is removed only once a sound one that replaces it is safely on disk.
 
 ## Other rules that a user would notice
 - A key is an asset number, a whole number from 0 to 2^63 - 1, and a row has a name, a location and a
@@ -32,18 +35,24 @@
 - A copy isn't ready while a suspect range is being recopied.
 - If a copy's newest segments are removed, it goes back to its earlier position, with no warning. A
   range that they marked as suspect is trusted again.
-- A segment that can't be read at all fails every command on its copy, until it's removed. The message
-  names its file.
+- A segment that can't be read at all fails every command on its copy, until it's removed, unless a
+  compacted one has replaced it. The message names its file.
 - Segments belong with their copy.id, so back up and restore a copy's whole folder.
-- A capture fails if its copy is removed or replaced during a round.
+- A capture or a compaction fails if its copy is removed or replaced during its turn.
 - A copy may share the source's folder, but its segments/ can't be that folder.
 - `status` exits with 0 whether or not the copy is ready. So does a capture that `--chunks` stops.
 - With `--follow`, `--chunks` is the limit for each round.
 - One run at a time writes a copy, and the others wait. A follower lets them in during its pauses.
 - A follower prints the copy's state when that changes, and its losses too when they do.
-- A follower doesn't read its old segments again, unless their sizes or times change. So it can say
-  "ready" of a copy that has decayed, though `status` and `export` don't.
-- A damaged or stray segment stays where it is, and is still reported after the copy has been made good.
+- A follower doesn't read its old segments again, unless their sizes or times change, or it's about to
+  compact them. So it can say "ready" of a copy that has decayed, though `status` and `export` don't.
+- A damaged or stray segment stays where it is, and is still reported after the copy has been made good,
+  until the copy is compacted.
+- A compacted segment replaces every segment with a lower number, whatever that holds. Under any number
+  but its own, it's out of order.
+- `compact` and `--compact-at` count segments' files, including damaged, stray and replaced ones, and
+  not missing ones. A folder is never counted or removed, whatever it's called.
+- If a compacted segment is lost, the numbers that it replaced are reported as missing too.
 - A source that's been restored to before a copy's position is refused, and needs a new copy, or one
   that's been restored too.
 - A capture fails if a restore takes back what its open chunk read. The next one reads that again.
@@ -53,4 +62,5 @@
 - `init` can be repeated until the source's first commit.
 - A recopy that can't read its source leaves the copy as it was, and doesn't mark the range as suspect.
 - A build from before segments had ids takes the newer ones for damaged, so don't run both on one copy.
+  A build from before compaction does the same with a compacted segment.
 - CSV cells are written exactly, so a spreadsheet may take one that starts with = for a formula.
