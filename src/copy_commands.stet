@@ -55,6 +55,28 @@ fn drive(take engine: Engine, suspect: KeyRange?, follow: Duration?) {
   }
 }
 
+pub fn compact(copy_folder: Path) {
+  var files = segment_files.open(copy_folder)
+  _turn = files.take_turn()
+  if not files.replica.is_ready() { fail error.other("the copy isn't ready") }
+
+  print_state(files)
+  if files.numbers_on_disk().size == 1 and files.losses.is_empty() {
+    Console.print("nothing to compact")
+  } else {
+    compact_reported(edit files)
+  }
+}
+
+// Compacts a copy whose state has been printed. Call it during a turn.
+fn compact_reported(edit files: SegmentFiles) {
+  // A loss mustn't be cleared while its report is still in a buffer, or if that has been lost.
+  if Stdout.flush() is :failed(_) { fail error.other("the copy's state couldn't be printed") }
+
+  removed = files.compact()
+  Console.print("compacted {removed.with_noun("segment", "segments")}")
+}
+
 pub fn print_status(copy_folder: Path) { print_state(segment_files.open(copy_folder)) }
 
 pub fn export_rows(copy_folder: Path) {

@@ -34,6 +34,27 @@ pub fn with_six_rows(scene: fn()) {
   })
 }
 
+pub fn path_of_segment(number: Int) -> Text { "copy/segments/{number.zero_pad(8)}.seg" }
+
+pub fn segment_bytes(number: Int) -> List<u8> {
+  read_file_bytes(path_of_segment(number)) else panic("the copy has that segment")
+}
+
+// Segments 1, 3 and 4 are chunks. Segment 2 deletes a row that's in the first.
+pub fn with_four_segments(scene: fn()) {
+  with_six_rows(() => {
+    _ = output_of("capture live copy --max-chunk 2 --chunks 1")
+    _ = output_of("delete live 10")
+    _ = output_of("capture live copy --max-chunk 2")
+    scene()
+  })
+}
+
+// The numbers of the segments in the copy's folder.
+pub fn segment_numbers() -> List<Int> {
+  io.list_names("copy/segments").filter_map(name => (try name.strip_suffix(".seg")).to_int())
+}
+
 // Flips a bit of one byte in a file. In a log, the default is in the first frame's batch.
 pub fn damage(path: Str, at: Size = 20) {
   var contents = read_file_bytes(path) else panic("there's such a file")

@@ -115,7 +115,7 @@ pub fn Inventory.read_chunk(self, wanted: KeyRange, max_rows: Int) -> Chunk {
   @read_range(KeyRange { first: wanted.first, last })
 }
 
-fn Inventory.read_range(self, range: KeyRange) -> Chunk {
+pub fn Inventory.read_range(self, range: KeyRange) -> Chunk {
   claim result.range == range
   claim every key: AssetKey {
     if range.has(key) { identical(result.rows.get(key), @rows.get(key)) }

@@ -32,6 +32,8 @@ type Command =
   | capture(source: cli.File, copy_folder: cli.File, capture.Options)
   // stop trusting a range of keys, such as 10..20 or 50..end, and copy it again
   | recopy(source: cli.File, copy_folder: cli.File, range: KeyRange, capture.Options)
+  // replace all of a ready copy's segments with one
+  | compact(copy_folder: cli.File)
   // compare a copy with the source, at the copy's position
   | verify(source: cli.File, copy_folder: cli.File)
   // say whether a copy is ready, and at what log position
@@ -46,7 +48,8 @@ data DumpOptions {
 Command is cli.Cli
 DumpOptions is cli.Cli { at as "--at POSITION" }
 
-// Apart from writing the source's log and head, no command changes, replaces or removes a file.
+// Apart from writing the source's log and head, and removing the segments that a compaction has
+// replaced, no command changes, replaces or removes a file.
 claim never uses files except [
   files.read,
   io.save_new,
@@ -55,7 +58,10 @@ claim never uses files except [
   io.sync,
   change_log.create,
   change_log.ChangeLog.append,
+  SegmentFiles.remove_replaced,
 ]
+
+claim never uses SegmentFiles.remove_replaced except [SegmentFiles.compact]
 
 // The source's locks are only taken while Ctrl-Z is being put off. The one other lock is a copy's.
 claim never uses io.open_appender except [change_log.ChangeLog.take_turn]
@@ -65,8 +71,9 @@ claim before change_log.ChangeLog.take_turn(_) inside ctrl_z.put_off { ctrl_z.su
 claim before change_log.locked_copy(_, _, _) inside ctrl_z.put_off { ctrl_z.suspend never called }
 
 // Whichever command seals it, a segment holds just what the log has in its span, and its chunk has
-// the range's exact rows at the span's end.
-claim never uses io.save_new except [SegmentFiles.append, copy_ids.choose]
+// the range's exact rows at the span's end. For a compacted segment, `compact` has that claim.
+claim never uses io.save_new except [SegmentFiles.seal_next, copy_ids.choose]
+claim never uses SegmentFiles.seal_next except [SegmentFiles.append, SegmentFiles.compact]
 
 claim before SegmentFiles.append(_, segment) {
   every log: List<Entry> {
@@ -100,6 +107,7 @@ fn run(command: Command) {
       copy_commands.run_capture(source.path(), folder.path(), options)
     :recopy(source, folder, range, options) =>
       copy_commands.recopy(source.path(), folder.path(), range, options)
+    :compact(folder) => copy_commands.compact(folder.path())
     :verify(source, folder) => copy_commands.verify(source.path(), folder.path())
     :status(folder) => copy_commands.print_status(folder.path())
     :export(folder) => copy_commands.export_rows(folder.path())

@@ -71,7 +71,7 @@ pub fn Replica.apply(edit self, segment: Segment) {
   // Only a chunk covers a key, and it stays covered while the segments follow on.
   claim every key: AssetKey {
     @pending.has(key) == match segment.news {
-      :copied(chunk) if chunk.range.has(key) => false
+      :copied(chunk) | :compacted(chunk, _) if chunk.range.has(key) => false
       :suspect(range) if range.has(key) => true
       else => (old @pending).has(key) or segment.span.from != old @cursor
     }
@@ -101,7 +101,7 @@ pub fn Replica.apply(edit self, segment: Segment) {
   match segment.news {
     :nothing => {}
     :suspect(range) => @pending.add(range)
-    :copied(chunk) => {
+    :copied(chunk) | :compacted(chunk, _) => {
       @inventory.replace(chunk)
       @pending.remove(chunk.range)
     }

@@ -32,6 +32,10 @@ test "a source and a copy from an earlier build still read, and carry on" {
 
     expect output_of("dump live") == "key,name,location,status\n1,Röntgen,ICU,ready\n"
     expect output_of("status copy") == "ready at position 5, with 1 row\n"
+    if each(false, true) {
+      expect output_of("compact copy") == "ready at position 5, with 1 row\ncompacted 2 segments\n"
+    }
+
     _ = output_of("put live 3 pump ICU ready")
     expect output_of("capture live copy") == "ready at position 6, with 2 rows\n"
     expect_exact_copy()

@@ -4,12 +4,12 @@ import bytes
 import error
 import io
 import ./copy_ids
-import ./entries { Entry, source_row }
-import ./keys { AssetKey }
+import ./entries { Entry, Span, source_row }
+import ./keys { AssetKey, all_keys }
 import ./pacing { ChunkSize }
 import ./replica { Replica }
 import ./seal
-import ./segments { Segment }
+import ./segments { Replaced, Segment }
 
 pub type SegmentFiles {
   folder: Path,
@@ -18,6 +18,7 @@ pub type SegmentFiles {
   copy_id: Int?,                     // That, or else the first id of a segment that was believed.
   locked_folder: io.Stat? = none,    // What `folder` named when the latest turn began.
   seen: Map<Size, io.Stat> = Map(),  // Each segment's file, as it was when it was read or sealed.
+  last_replaced: Size = 0,           // The number before the latest compacted segment's.
   pub readonly last_number: Size = 0,
   pub readonly replica: Replica = Replica.new(),
   pub readonly chunk_size: ChunkSize? = none,  // What the latest chunk chose for the next.
@@ -28,8 +29,9 @@ pub type SegmentFiles {
   claim if @saved_id is not none {
     @copy_id == @saved_id and every segment in @believed { segment.copy_id == @saved_id }
   }
-  // The segments that count are just those after the latest loss, with no number passed over.
-  claim @believed.size == @last_number - (@losses.last()?.last else 0)
+  // The segments that count are just those since the latest loss or compaction, with no number
+  // passed over.
+  claim @believed.size == @last_number - (@losses.last()?.last else @last_replaced)
   // So a loss uncovers all that came before it: only one of their chunks can cover a key.
   claim every key: AssetKey {
     @replica.pending.has(key) or any segment in @believed { segment.covers(key) }
@@ -131,6 +133,18 @@ fn SegmentFiles.check_still_locked(self) {
 pub fn SegmentFiles.append(edit self, take segment: Segment) {
   require @replica.can_follow(segment.span)
 
+  claim if succeeds {
+    @last_number == old @last_number + 1 and @replica.cursor == segment.span.to
+  }
+
+  claim if succeeds and segment.news is :nothing and segment.span.from == old @replica.cursor {
+    identical(@replica.pending, old @replica.pending)
+  }
+
+  @seal_next(segment)
+}
+
+fn SegmentFiles.seal_next(edit self, take segment: Segment) {
   // The next file gets this very segment, and it only counts once that has been saved.
   claim before io.save_new(path, sealed, _) {
     path == (old self).path_of(old @last_number + 1) and any seal_up(stamped) returned closed {
@@ -142,19 +156,58 @@ pub fn SegmentFiles.append(edit self, take segment: Segment) {
     io.save_new returned _ and any seal_up(closed) returned _ { identical(closed, stamped) }
   }
 
-  claim if succeeds {
-    @last_number == old @last_number + 1 and @replica.cursor == segment.span.to
-  }
-
-  claim if succeeds and segment.news is :nothing and segment.span.from == old @replica.cursor {
-    identical(@replica.pending, old @replica.pending)
-  }
-
   @check_still_locked()
   segment.copy_id = @copy_id else Random.below(Int.max_value())
   io.save_new(@path_of(@last_number + 1), seal_up(segment))
   @absorb(segment)
   @seen[@last_number] = io.open(@path_of(@last_number)).stat()
+}
+
+// Replaces all of the segments with one, and returns how many it removed. Call it during a turn.
+pub fn SegmentFiles.compact(edit self) -> Size {
+  require @replica.is_ready()
+
+  // Once those before it are gone, only a listing can lead to the new segment.
+  if @last_number >= highest_listed_number {
+    fail error.other("the copy's segment numbers are too high to compact, so start a new copy")
+  }
+
+  numbers = @numbers_on_disk().filter(number => number <= @last_number)
+  @seal_next(@as_one_segment())
+  if not @is_sealed(@last_number) { fail error.other("{@path_of(@last_number)} is damaged") }
+  for number in numbers { @remove_replaced(number) }
+  io.sync(@folder)
+  numbers.size
+}
+
+fn SegmentFiles.as_one_segment(self) -> Segment {
+  replaced = Replaced { last_number: @last_number }
+  Segment {
+    span: Span { from: @replica.cursor, to: @replica.cursor, entries: [] },
+    news: :compacted(@replica.inventory.read_range(all_keys), replaced),
+    next_chunk_size: @chunk_size,
+  }
+}
+
+fn SegmentFiles.remove_replaced(edit self, number: Size) {
+  // A restore takes no turn, and may have taken the compacted segment away.
+  if @stat_of(@last_number) != @seen[@last_number] {
+    fail error.other("{@path_of(@last_number)} changed while this run was compacting")
+  }
+
+  io.remove(@path_of(number), durable: false)
+  _ = @seen.swap_remove(number)
+}
+
+// The number of every segment's file, in order, whether it's believed, lost or replaced.
+pub fn SegmentFiles.numbers_on_disk(self) -> List<Size> {
+  files = io.list(@folder).filter(entry => entry.stat.kind is not :folder)
+  files.filter_map(file => number_of(file.name)).sorted()
+}
+
+fn SegmentFiles.is_sealed(self, number: Size) -> Bool {
+  sealed = io.read(@path_of(number)) catch io.Error { reason: :missing, .. } { return false }
+  seal.open(sealed) is not none
 }
 
 // Starts over, and returns true, if a file has been changed, removed or added behind this run's
@@ -174,6 +227,14 @@ fn SegmentFiles.stat_of(self, number: Size) -> io.Stat? { io.stat(@path_of(numbe
 
 fn SegmentFiles.absorb(edit self, segment: Segment) {
   proved require not @is_foreign(segment)
+
+  if segment.news is :compacted(..) {
+    @last_replaced = @last_number
+    @replica = Replica.new()
+    @chunk_size = none
+    @losses = []
+    @believed = proof_only([])
+  }
 
   @last_number += 1
   @copy_id = segment.copy_id
@@ -206,22 +267,36 @@ fn SegmentFiles.take_in(edit self, unsealed: Segment?) {
   claim @last_number == old @last_number + 1
   claim if unsealed is some(segment)
       and (old @copy_id is none or old @copy_id == segment.copy_id)
-      and (old @replica).can_follow(segment.span) {
-    identical(@believed, old @believed + [segment]) and @copy_id == segment.copy_id
+      and (old self).comes_next(segment) {
+    @copy_id == segment.copy_id
+      and if segment.news is :compacted(..) {
+        identical(@believed, [segment]) and @losses.is_empty()
+      } else {
+        identical(@believed, old @believed + [segment])
+      }
   } else {
     @believed.size == 0 and @copy_id == old @copy_id and @losses.size == old @losses.size + 1
   }
 
-  // Whatever the file holds, it doesn't take the copy back to an earlier position.
+  // Whatever the file holds, it doesn't take the copy back to an earlier position, unless it
+  // replaces the segments that gave that position.
   claim @replica.cursor.position >= old @replica.cursor.position
+    or (unsealed?.news is some(:compacted(_, replaced))
+      and replaced.last_number == old @last_number)
 
   number = @last_number + 1
   match unsealed {
     none => @lose_through(number, :damaged)
     some(segment) if @is_foreign(segment) => @lose_through(number, :foreign)
-    some(segment) if not @replica.can_follow(segment.span) => @lose_through(number, :out_of_order)
+    some(segment) if not @comes_next(segment) => @lose_through(number, :out_of_order)
     some(segment) => @absorb(segment)
   }
+}
+
+// A compacted segment goes by its number, since what's left of those before it could be anything.
+fn SegmentFiles.comes_next(self, segment: Segment) -> Bool {
+  if segment.news is :compacted(_, replaced) { return replaced.last_number == @last_number }
+  @replica.can_follow(segment.span)
 }
 
 // Cursors alone can't tell, since a loss leaves nothing for the next segment to follow on from.

@@ -3,25 +3,12 @@ import tasks
 import server/scenarios {
   read_file_bytes, remove_file, run_command, start_command, wait, write_file,
 }
-import ./helpers { damage, expect_exact_copy, mirror, output_of, refusal_of, with_six_rows }
+import ./helpers {
+  damage, expect_exact_copy, mirror, output_of, path_of_segment, refusal_of, segment_bytes,
+  with_four_segments, with_six_rows,
+}
 
 with scenarios
-
-fn path_of_segment(number: Int) -> Text { "copy/segments/0000000{number}.seg" }
-
-fn segment_bytes(number: Int) -> List<u8> {
-  read_file_bytes(path_of_segment(number)) else panic("the copy has that segment")
-}
-
-// Segments 1, 3 and 4 are chunks. Segment 2 deletes a row that's in the first.
-fn with_four_segments(scene: fn()) {
-  with_six_rows(() => {
-    _ = output_of("capture live copy --max-chunk 2 --chunks 1")
-    _ = output_of("delete live 10")
-    _ = output_of("capture live copy --max-chunk 2")
-    scene()
-  })
-}
 
 type SegmentNumber = Int where 1 <= it <= 4
 

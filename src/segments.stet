@@ -8,8 +8,12 @@ import ./pacing { ChunkSize }
 
 pub type News =
   | nothing
-  | copied(chunk: Chunk)      // These are the range's rows at the end of the span.
+  | copied(chunk: Chunk)  // These are the range's rows at the end of the span.
   | suspect(range: KeyRange)  // The range isn't covered until it's copied again.
+  | compacted(chunk: Chunk, replaced: Replaced)  // Like `copied`, and no earlier segment counts.
+
+// The segments that a compacted one stands for, which are all of those before it.
+pub data Replaced { last_number: Size }
 
 pub data Segment {
   span: Span,
@@ -21,11 +25,14 @@ pub data Segment {
 pub Segment is Bytes { is_saved = true }
 
 pub spec fn Segment.is_true_to(self, log: [Entry]) -> Bool {
-  @span.is_part_of(log) and if @news is :copied(chunk) { chunk.is_exact_at(log, @span.to.position) }
+  @span.is_part_of(log)
+    and if @news is :copied(chunk) | :compacted(chunk, _) {
+      chunk.is_exact_at(log, @span.to.position)
+    }
 }
 
 pub spec fn Segment.covers(self, key: AssetKey) -> Bool {
-  @news is :copied(chunk) and chunk.range.has(key)
+  @news is :copied(chunk) | :compacted(chunk, _) and chunk.range.has(key)
 }
 
 // The segment for a chunk that was read after the marker at `low`, and before the one that ends the

@@ -1,0 +1,289 @@
+// Compaction, through the whole program.
+import io
+import sim
+import server/scenarios {
+  CommandResult, power_loss, read_file, read_file_bytes, remove_file, run_command, set_disk_fault,
+  start_command, wait, write_file,
+}
+import ./helpers {
+  damage, expect_exact_copy, mirror, output_of, path_of_segment, refusal_of, segment_bytes,
+  segment_numbers, with_four_segments, with_six_rows, with_source,
+}
+
+with scenarios
+
+const reports: List<Text> = ["status copy", "export copy", "verify live copy"]
+
+fn answers() -> List<CommandResult> { reports.map(report => run_command(report)) }
+
+// What `with_four_segments` makes.
+const ready = "ready at position 13, with 5 rows\n"
+
+test "exactly one segment remains, with the next number, and every report is as it was" {
+  with_four_segments(() => {
+    before = answers()
+    expect output_of("compact copy") == "{ready}compacted 4 segments\n"
+    power_loss()
+    expect io.list_names("copy/segments") == ["00000005.seg"]
+    expect answers() == before
+
+    sealed = segment_bytes(5)
+    expect output_of("compact copy") == "{ready}nothing to compact\n"
+    expect segment_numbers() == [5] and segment_bytes(5) == sealed
+  })
+}
+
+test "it needs no source, and leaves alone what isn't a segment" {
+  with_four_segments(() => {
+    io.remove_tree("live")
+    others = ["notes", "7.seg", "00000000.seg", "00000002.seg.bak", "old/00000001.seg"]
+    for name in others { write_file("copy/segments/{name}", "x") }
+    id = read_file_bytes("copy/copy.id")
+
+    expect output_of("compact copy") == "{ready}compacted 4 segments\n"
+    expect others.all(name => read_file("copy/segments/{name}") == "x")
+    expect read_file_bytes("copy/copy.id") == id
+  })
+}
+
+test "no deleted or replaced row is left, and the copy is about as small as a fresh one" {
+  with_source(() => {
+    for change in ["put live 1 erased a b", "put live 2 stale a b", "delete live 1"] {
+      _ = output_of(change)
+      _ = output_of("capture live copy")
+    }
+
+    _ = output_of(each("put live 2 current a b", "delete live 2"))
+    for folder in ["copy", "fresh"] { _ = output_of("capture live {folder}") }
+    _ = output_of("compact copy")
+    sealed = segment_bytes(5)
+    expect not sealed.contains("erased") and not sealed.contains("stale")
+    expect sealed.size <= io.read("fresh/segments/00000001.seg").size + 20
+    expect_exact_copy()
+  })
+}
+
+test "a copy that isn't ready is refused and left untouched" {
+  with_four_segments(() => {
+    if each(true, false) {
+      damage(path_of_segment(2))
+    } else {
+      _ = output_of("recopy live copy 20 --chunks 0")
+    }
+
+    before = segment_numbers().map(number => (number, segment_bytes(number)))
+    expect run_command("compact copy")
+      == CommandResult { exit_code: 1, stderr: "weave: the copy isn't ready\n" }
+    expect segment_numbers().map(number => (number, segment_bytes(number))) == before
+    expect refusal_of("compact live") == "weave: \"live\" isn't a copy\n"
+  })
+}
+
+// The copy is ready, but segment 1 is damaged, 2 and 5 are missing, and 6 is out of order.
+fn with_losses_made_good(scene: fn()) {
+  with_four_segments(() => {
+    write_file(path_of_segment(6), segment_bytes(1))
+    damage(path_of_segment(1))
+    remove_file(path_of_segment(2))
+    _ = output_of("capture live copy")
+    scene()
+  })
+}
+
+test "losses are reported one last time, and their segments are removed" {
+  with_losses_made_good(() => {
+    status = output_of("status copy")
+    expect status.lines().size == 5 and segment_numbers() == [1, 3, 4, 6, 7]
+    expect output_of("compact copy") == "{status}compacted 5 segments\n"
+    expect segment_numbers() == [8]
+    expect output_of("status copy") == "{status.lines()[0]}\n"
+    expect_exact_copy()
+  })
+}
+
+test "a single segment is only compacted if there's a loss" {
+  with_six_rows(() => {
+    _ = output_of("capture live copy")
+    expect output_of("compact copy") == "ready at position 8, with 6 rows\nnothing to compact\n"
+
+    damage(path_of_segment(1))
+    _ = output_of("capture live copy")
+    remove_file(path_of_segment(1))
+    expect output_of("compact copy") == """
+      ready at position 10, with 6 rows
+      segment 1 is missing, so only later chunks count
+      compacted 1 segment
+
+      """
+    expect segment_numbers() == [3]
+  })
+}
+
+test "later runs go on as they would have, with the same chunk sizes" {
+  with_source(() => {
+    _ = output_of("churn live --commits 1 --batch 200 --keys 100")
+    _ = output_of("capture live copy --min-chunk 2 --max-chunk 16")
+    mirror("live", "twin")
+    mirror("copy", "whole")
+    _ = output_of("compact copy")
+
+    _ = output_of("init other")
+    _ = output_of("churn other --commits 1 --batch 300")
+    expect refusal_of("capture other copy").contains("doesn't continue this copy")
+
+    for source in ["live", "twin"] { _ = output_of("delete {source} 7") }
+    expect output_of("capture live copy") == output_of("capture twin whole")
+    recopied = output_of("recopy live copy 0..end --min-chunk 2")
+    expect recopied == output_of("recopy twin whole 0..end --min-chunk 2")
+    expect recopied.lines()[0].contains(": 16 read")
+    expect_exact_copy()
+  })
+}
+
+test "it waits its turn, and goes by the copy as it is then" {
+  with_six_rows(() => {
+    capture = start_command("capture live copy --max-chunk 2 --row-time 1m")
+    wait(3m)
+    compact = start_command("compact copy")
+    expect capture.wait_for_exit(1h) == 0 and compact.wait_for_exit(1m) == 0
+    expect compact.stdout() == "ready at position 12, with 6 rows\ncompacted 3 segments\n"
+  })
+}
+
+test "a follower lets it in, and carries on without copying a range again" {
+  with_four_segments(() => {
+    follower = start_command("capture live copy --follow 1m")
+    wait(10s)
+    _ = output_of("compact copy")
+    _ = output_of("delete live 20")
+    if each(false, true) {
+      _ = output_of("capture live copy")
+      _ = output_of("compact copy")
+    }
+
+    wait(2m)
+    follower.signal(:kill)
+    expect follower.stdout() == "{ready}ready at position 14, with 4 rows\n"
+    expect_exact_copy()
+  })
+}
+
+test "whatever fails in a compaction, no answer changes, and the next one finishes it" {
+  with_four_segments(() => {
+    before = answers()
+    outcome = simulate(() => run_command("compact copy"))
+    if each(false, true) { power_loss() }
+    if outcome.exit_code == 0 { expect segment_numbers() == [5] }
+    expect answers() == before
+
+    _ = output_of("compact copy")
+    power_loss()
+    expect segment_numbers().size == 1 and answers() == before
+  })
+}
+
+test "on a full disk it fails, and removes nothing" {
+  with_four_segments(() => {
+    before = answers()
+    set_disk_fault(:full)
+    outcome = run_command("compact copy")
+    set_disk_fault(:ok)
+    expect (outcome.exit_code, outcome.stdout) == (1, ready)
+    expect segment_numbers() == [1, 2, 3, 4] and answers() == before
+  })
+}
+
+test "it removes nothing if its new segment doesn't read back sound" {
+  with_four_segments(() => {
+    set_disk_fault(:slow(1s))
+    compact = start_command("compact copy")
+    while not segment_numbers().has(5) { wait(100ms) }
+    damage(path_of_segment(5))
+    expect compact.wait_for_exit(1m) == 1
+    expect segment_numbers() == [1, 2, 3, 4, 5]
+  })
+}
+
+// Runs a command, and does something else just before that file operation of the command's.
+fn run_pausing(command: Str, operation: Int, meanwhile: concurrent fn()) -> CommandResult {
+  (outcome, paused) =
+    sim.pause_at_file_operation(operation, 1h, () => run_command(command), _ => meanwhile())
+  if operation == most_operations { expect paused is none }  // So none was left out.
+  outcome
+}
+
+const most_operations = 120
+
+test "it stops removing segments if its new one is taken away" {
+  with_four_segments(() => {
+    outcome = run_pausing("compact copy", each(1..=most_operations), () => {
+      if segment_numbers() == [2, 3, 4, 5] { remove_file(path_of_segment(5)) }
+    })
+
+    // It may have been just about to remove segment 2.
+    expect (outcome.exit_code, segment_numbers()) is (0, [5]) | (1, [2, 3, 4]) | (1, [3, 4])
+  })
+}
+
+test "it refuses to give its segment a number that no listing would find" {
+  with_four_segments(() => {
+    write_file("copy/segments/999999999999999.seg", "x")
+    _ = output_of("capture live copy")
+    before = answers()
+    expect refusal_of("compact copy").contains("numbers are too high")
+    expect answers() == before
+    expect_exact_copy()
+  })
+}
+
+// A compacted segment with that number, from a copy of another source.
+fn foreign_segment(number: Int) -> List<u8> {
+  _ = output_of("init other")
+  for key in 1..number {
+    _ = output_of("put other {key} ghost ward new")
+    _ = output_of("capture other foreign")
+  }
+
+  _ = output_of("compact foreign")
+  io.read("foreign/segments/{number.zero_pad(8)}.seg")
+}
+
+test "a compacted segment can be lost like any other, and a capture makes up for it" {
+  with_four_segments(() => {
+    _ = output_of("compact copy")
+    _ = output_of("delete live 20")
+    is_last = each(true, false)
+    if not is_last { _ = output_of("capture live copy") }
+
+    fault = each("damaged", "missing", "from another copy")
+    match fault {
+      "damaged" => damage(path_of_segment(5))
+      "missing" => remove_file(path_of_segment(5))
+      else => write_file(path_of_segment(5), foreign_segment(5))
+    }
+
+    status = output_of("status copy")
+    if is_last and fault == "missing" {
+      expect status == "not ready at position 0, with keys 0..end to copy\n"
+    } else {
+      expect status.ends_with(" {fault}, so only later chunks count\n")
+    }
+
+    expect refusal_of("export copy") == "weave: the copy isn't ready\n"
+    _ = output_of("capture live copy")
+    expect_exact_copy()
+  })
+}
+
+test "a compacted segment that's repeated doesn't cover a suspect range" {
+  with_four_segments(() => {
+    _ = output_of("compact copy")
+    _ = output_of("recopy live copy 10..20 --chunks 0")
+    write_file(path_of_segment(7), segment_bytes(5))
+    expect output_of("status copy") == """
+      not ready at position 13, with keys 0..end to copy
+      segment 7 is out of order, so only later chunks count
+
+      """
+  })
+}
