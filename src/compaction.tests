@@ -1,6 +1,7 @@
 // Compaction, through the whole program.
 import io
 import sim
+import tasks
 import server/scenarios {
   CommandResult, power_loss, read_file, read_file_bytes, remove_file, run_command, set_disk_fault,
   start_command, wait, write_file,
@@ -285,5 +286,68 @@ test "a compacted segment that's repeated doesn't cover a suspect range" {
       segment 7 is out of order, so only later chunks count
 
       """
+  })
+}
+
+test "reports neither wait nor change, wherever a compaction has got to" {
+  with_four_segments(() => {
+    before = answers()
+    outcome = run_pausing("compact copy", each(1..=most_operations), () => {
+      start = Clock.now()
+      expect answers() == before and Clock.now() - start < 1m
+    })
+
+    expect outcome.exit_code == 0
+  })
+}
+
+test "wherever a report has got to, a compaction doesn't change it" {
+  with_four_segments(() => {
+    report = each(reports)
+    before = run_command(report)
+    expect before
+      == run_pausing(report, each(1..=most_operations), () => { _ = output_of("compact copy") })
+  })
+}
+
+test "nor do several, with captures between them" {
+  with_four_segments(() => {
+    if each(false, true) { _ = output_of("compact copy") }
+    outcome = run_pausing("status copy", each(1..=most_operations), () => {
+      for key in [20, 30, 40] {
+        _ = output_of("compact copy")
+        _ = output_of("delete live {key}")
+        _ = output_of("capture live copy")
+      }
+    })
+
+    expect (outcome.exit_code, outcome.stderr) == (0, "")
+    expect outcome.stdout == ready or outcome.stdout == "ready at position 16, with 2 rows\n"
+  })
+}
+
+test "two compactions, a capture and every report can all run at once" {
+  with_four_segments(() => {
+    _ = output_of("delete live 20")
+    before = answers()
+    commands: List<Text> = reports + ["compact copy", "capture live copy", "compact copy"]
+    outcomes = simulate(only: [], () => tasks.map(commands, command => run_command(command)))
+    expect outcomes.all(outcome => outcome.exit_code == 0)
+    for index, after in answers() {
+      expect outcomes[index] == before[index] or outcomes[index] == after
+    }
+
+    expect output_of("status copy") == "ready at position 14, with 4 rows\n"
+    expect_exact_copy()
+  })
+}
+
+test "a replaced segment that can't be read fails nothing" {
+  with_four_segments(() => {
+    before = answers()
+    _ = output_of("compact copy")
+    write_file("{path_of_segment(2)}/stray", "x")
+    expect answers() == before and output_of("capture live copy") == ready
+    expect output_of("compact copy") == "{ready}nothing to compact\n"
   })
 }

@@ -94,6 +94,7 @@ test "a segment that can't be read at all fails the command, which names its fil
       "verify live copy",
       "capture live copy",
       "recopy live copy 1",
+      "compact copy",
     )
     expect refusal_of(command) == "weave: \"copy/segments/00000002.seg\": it's a folder\n"
   })

@@ -9,6 +9,7 @@ import ./keys { AssetKey, all_keys }
 import ./pacing { ChunkSize }
 import ./replica { Replica }
 import ./seal
+import ./segment_folder { SegmentFile, Walk, highest_listed_number, number_of, numbers_in }
 import ./segments { Replaced, Segment }
 
 pub type SegmentFiles {
@@ -18,7 +19,9 @@ pub type SegmentFiles {
   copy_id: Int?,                     // That, or else the first id of a segment that was believed.
   locked_folder: io.Stat? = none,    // What `folder` named when the latest turn began.
   seen: Map<Size, io.Stat> = Map(),  // Each segment's file, as it was when it was read or sealed.
+  unreadable: Set<Size> = Set(),     // The numbers of the files that couldn't be read.
   last_replaced: Size = 0,           // The number before the latest compacted segment's.
+  read_error: io.Error? = none,      // From the first segment since then that couldn't be read.
   pub readonly last_number: Size = 0,
   pub readonly replica: Replica = Replica.new(),
   pub readonly chunk_size: ChunkSize? = none,  // What the latest chunk chose for the next.
@@ -88,18 +91,16 @@ pub fn open(copy_folder: Path) -> SegmentFiles {
 
 fn read_all(folder: Path, id_file: Path) -> SegmentFiles {
   saved_id = copy_ids.read(id_file)
-  var files = SegmentFiles { folder, id_file, saved_id, copy_id: saved_id }
-  numbers = numbers_in(folder)
-  files.read_new_segments()
-
-  // A listing can miss a file that's being added, so it's only used to find the far side of a gap.
-  for number in numbers {
-    if number > files.last_number + 1 {
-      files.lose_through(number - 1, :missing)
-      files.read_new_segments()
-    }
+  unread = SegmentFiles { folder, id_file, saved_id, copy_id: saved_id }
+  var files = unread, walk = Walk.new(folder)
+  while walk.next() is some(file) { files.take_file(file) }
+  if walk.was_overtaken() {
+    files = unread
+    for file in segment_folder.fetch_all(folder) { files.take_file(file) }
   }
 
+  if files.read_error is some(e) { fail e }
+  files.sync_names()
   files
 }
 
@@ -108,7 +109,8 @@ fn read_all(folder: Path, id_file: Path) -> SegmentFiles {
 pub fn SegmentFiles.take_turn(edit self) -> io.Lock {
   @locked_folder = io.stat(@folder)
   lock = wait_for_lock(@folder)
-  @read_new_segments()
+  while segment_folder.fetch(@folder, @last_number + 1) is some(file) { @take_file(file) }
+  @sync_names()
   _ = @reread_if_changed()
   lock
 }
@@ -175,6 +177,8 @@ pub fn SegmentFiles.compact(edit self) -> Size {
   numbers = @numbers_on_disk().filter(number => number <= @last_number)
   @seal_next(@as_one_segment())
   if not @is_sealed(@last_number) { fail error.other("{@path_of(@last_number)} is damaged") }
+
+  // Readers rely on the lowest numbers going first.
   for number in numbers { @remove_replaced(number) }
   io.sync(@folder)
   numbers.size
@@ -213,7 +217,10 @@ fn SegmentFiles.is_sealed(self, number: Size) -> Bool {
 // Starts over, and returns true, if a file has been changed, removed or added behind this run's
 // back. To stay cheap, it goes by each segment's size, time and identity. Call it during a turn.
 pub fn SegmentFiles.reread_if_changed(edit self) -> Bool {
-  is_same = numbers_in(@folder).all(number => @seen.has(number) or @stat_of(number) is none)
+  is_same = @read_error is none
+    and numbers_in(@folder).all(number => {
+      @seen.has(number) or @unreadable.has(number) or @stat_of(number) is none
+    })
     and @seen.all((number, stat) => @stat_of(number) == stat)
     and copy_ids.read(@id_file) == @saved_id
   if not is_same {
@@ -230,6 +237,7 @@ fn SegmentFiles.absorb(edit self, segment: Segment) {
 
   if segment.news is :compacted(..) {
     @last_replaced = @last_number
+    @read_error = none
     @replica = Replica.new()
     @chunk_size = none
     @losses = []
@@ -243,24 +251,33 @@ fn SegmentFiles.absorb(edit self, segment: Segment) {
   @chunk_size = segment.next_chunk_size else @chunk_size
 }
 
-fn SegmentFiles.read_new_segments(edit self) {
+fn SegmentFiles.take_file(edit self, file: SegmentFile) {
+  require file.number > @last_number
+
   // Nothing is believed but what came out of a sound seal.
   claim never uses SegmentFiles.absorb except [SegmentFiles.take_in]
   claim before SegmentFiles.take_in(_, unsealed) {
     last unseal returned segment and identical(segment, unsealed)
   }
 
-  loop {
-    file = io.open(@path_of(@last_number + 1)) catch io.Error { reason: :missing, .. } { break }
-    stat = file.stat()  // This comes first, so that a change just after the read isn't missed.
-    @take_in(unseal(file.read_all()))
-    @seen[@last_number] = stat
+  if file.number > @last_number + 1 { @lose_through(file.number - 1, :missing) }
+  match file.contents {
+    :readable(stat, sealed) => {
+      @take_in(unseal(sealed))
+      @seen[file.number] = stat
+    }
+    // It isn't a failure yet, since a later segment may have replaced this one.
+    :unreadable(e) => {
+      @lose_through(file.number, :damaged)
+      if @read_error is none { @read_error = e }
+      @unreadable.add(file.number)
+    }
   }
-
-  // A run that failed may have left its last segment's name unsynced, and a power cut mustn't take
-  // back what this run goes on to report.
-  io.sync(@folder)
 }
+
+// A run that failed may have left its last segment's name unsynced, and a power cut mustn't take
+// back what this run goes on to report.
+fn SegmentFiles.sync_names(self) { io.sync(@folder) }
 
 // Believes the next segment or sets it aside. It's none if its seal was broken.
 fn SegmentFiles.take_in(edit self, unsealed: Segment?) {
@@ -327,21 +344,4 @@ fn unseal(sealed: [u8]) -> Segment? {
   bytes.try_decode<Segment>(try seal.open(sealed))
 }
 
-fn SegmentFiles.path_of(self, number: Size) -> Path { "{@folder}/{name_of(number)}" }
-
-fn numbers_in(folder: Path) -> List<Size> {
-  io.list_names(folder).filter_map(name => number_of(name)).sorted()
-}
-
-fn name_of(number: Size) -> Text { "{number.zero_pad(8)}.seg" }
-
-// At a thousand segments a second, a copy would take 30,000 years to get this far.
-const highest_listed_number = 1_000_000_000_000_000
-
-fn number_of(name: Str) -> Size? {
-  // Whatever a stray file is called, there are as many numbers again to carry on with.
-  claim if result is some(found) { Size.of(2 * found) is not none }
-
-  number = try Size.of(try name.cut('.').0.parse_digits(10))
-  if 1 <= number <= highest_listed_number and name == name_of(number) { number } else { none }
-}
+fn SegmentFiles.path_of(self, number: Size) -> Path { segment_folder.path_of(@folder, number) }

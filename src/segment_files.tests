@@ -321,7 +321,7 @@ fn Event.happen(self) {
     :suspect => _ = output_of("recopy live copy 20..30 --chunks 0")
     :capture => _ = output_of("capture live copy")
     :damage(number) => write_file(path_of_segment(number), "x")
-    :remove(number) => io.remove("copy/segments/{name_of(number)}")
+    :remove(number) => io.remove("copy/segments/{segment_folder.name_of(number)}")
     :repeat(from, to) => if read_file_bytes(path_of_segment(from)) is some(sealed) {
       write_file(path_of_segment(to), sealed)
     }
