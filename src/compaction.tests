@@ -351,3 +351,73 @@ test "a replaced segment that can't be read fails nothing" {
     expect output_of("compact copy") == "{ready}nothing to compact\n"
   })
 }
+
+fn put_back(number: Int) {
+  write_file(path_of_segment(number), io.read("backup/segments/{number.zero_pad(8)}.seg"))
+}
+
+test "whichever replaced segments are put back, nothing changes, and a compaction removes them" {
+  with_losses_made_good(() => {
+    mirror("copy", "backup")
+    _ = output_of("compact copy")
+    before = answers()
+    follower = start_command("capture live copy --follow 1m")
+    wait(10s)
+
+    put_back(each(1, 3))
+    for number in [4, 6, 7] {
+      if each(true, false) { put_back(number) }
+    }
+
+    wait(2m)
+    follower.signal(:kill)
+    expect answers() == before and follower.stdout() == before[0].stdout
+
+    count = segment_numbers().size
+    expect output_of("compact copy") == "{before[0].stdout}compacted {count} segments\n"
+    expect segment_numbers() == [9] and answers() == before
+  })
+}
+
+test "a replaced segment doesn't count even if it's further on in the log" {
+  with_four_segments(() => {
+    mirror("copy", "ahead")
+    _ = output_of("recopy live ahead 0..end")
+    _ = output_of("compact copy")
+    write_file(path_of_segment(4), io.read("ahead/segments/00000006.seg"))
+    expect output_of("status copy") == ready
+  })
+}
+
+fn lose_id_file() {
+  if each(true, false) { remove_file("copy/copy.id") } else { damage("copy/copy.id", 3) }
+}
+
+test "with no id file, a replaced stray that's left first doesn't give the copy its id" {
+  with_four_segments(() => {
+    lose_id_file()
+    write_file(path_of_segment(3), foreign_segment(3))
+    _ = output_of("capture live copy")
+    mirror("copy", "backup")
+    for _ in 0..each(1, 2) {
+      _ = output_of("recopy live copy 20")
+      _ = output_of("compact copy")
+    }
+
+    before = answers()
+    put_back(3)
+    expect answers() == before
+    expect_exact_copy()
+  })
+}
+
+test "with no id file, another copy's compacted segment still doesn't replace this one's" {
+  with_four_segments(() => {
+    lose_id_file()
+    number = each(5, 7)
+    write_file(path_of_segment(number), foreign_segment(number))
+    expect output_of("status copy").contains("segment {number} is from another copy")
+    _ = output_of("capture live copy")
+    expect_exact_copy()
+  })
+}

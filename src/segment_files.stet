@@ -4,7 +4,7 @@ import bytes
 import error
 import io
 import ./copy_ids
-import ./entries { Entry, Span, source_row }
+import ./entries { Cursor, Entry, Span, source_row }
 import ./keys { AssetKey, all_keys }
 import ./pacing { ChunkSize }
 import ./replica { Replica }
@@ -17,6 +17,7 @@ pub type SegmentFiles {
   id_file: Path,
   saved_id: Int?,                    // What that file held.
   copy_id: Int?,                     // That, or else the first id of a segment that was believed.
+  stray_ends: Set<Cursor> = Set(),   // Of the sound segments that were set aside with no saved id.
   locked_folder: io.Stat? = none,    // What `folder` named when the latest turn began.
   seen: Map<Size, io.Stat> = Map(),  // Each segment's file, as it was when it was read or sealed.
   unreadable: Set<Size> = Set(),     // The numbers of the files that couldn't be read.
@@ -185,7 +186,7 @@ pub fn SegmentFiles.compact(edit self) -> Size {
 }
 
 fn SegmentFiles.as_one_segment(self) -> Segment {
-  replaced = Replaced { last_number: @last_number }
+  replaced = Replaced { last_number: @last_number, stray_ends: @stray_ends }
   Segment {
     span: Span { from: @replica.cursor, to: @replica.cursor, entries: [] },
     news: :compacted(@replica.inventory.read_range(all_keys), replaced),
@@ -235,7 +236,8 @@ fn SegmentFiles.stat_of(self, number: Size) -> io.Stat? { io.stat(@path_of(numbe
 fn SegmentFiles.absorb(edit self, segment: Segment) {
   proved require not @is_foreign(segment)
 
-  if segment.news is :compacted(..) {
+  if segment.news is :compacted(_, replaced) {
+    @stray_ends.add_all(replaced.stray_ends)
     @last_replaced = @last_number
     @read_error = none
     @replica = Replica.new()
@@ -283,7 +285,9 @@ fn SegmentFiles.sync_names(self) { io.sync(@folder) }
 fn SegmentFiles.take_in(edit self, unsealed: Segment?) {
   claim @last_number == old @last_number + 1
   claim if unsealed is some(segment)
-      and (old @copy_id is none or old @copy_id == segment.copy_id)
+      and (old @copy_id is none
+        or old @copy_id == segment.copy_id
+        or (old self).is_corrected_by(segment))
       and (old self).comes_next(segment) {
     @copy_id == segment.copy_id
       and if segment.news is :compacted(..) {
@@ -301,24 +305,39 @@ fn SegmentFiles.take_in(edit self, unsealed: Segment?) {
     or (unsealed?.news is some(:compacted(_, replaced))
       and replaced.last_number == old @last_number)
 
-  number = @last_number + 1
   match unsealed {
-    none => @lose_through(number, :damaged)
-    some(segment) if @is_foreign(segment) => @lose_through(number, :foreign)
-    some(segment) if not @comes_next(segment) => @lose_through(number, :out_of_order)
+    none => @lose_through(@last_number + 1, :damaged)
+    some(segment) if @is_foreign(segment) => @set_aside(segment, :foreign)
+    some(segment) if not @comes_next(segment) => @set_aside(segment, :out_of_order)
     some(segment) => @absorb(segment)
   }
 }
 
 // A compacted segment goes by its number, since what's left of those before it could be anything.
+// But if they have no id, only its cursor shows whether it's from the same copy.
 fn SegmentFiles.comes_next(self, segment: Segment) -> Bool {
-  if segment.news is :compacted(_, replaced) { return replaced.last_number == @last_number }
-  @replica.can_follow(segment.span)
+  follows = @replica.can_follow(segment.span)
+  :compacted(_, replaced) = segment.news else return follows
+  replaced.last_number == @last_number
+    and (follows or @copy_id is not none or @is_corrected_by(segment))
 }
 
 // Cursors alone can't tell, since a loss leaves nothing for the next segment to follow on from.
 fn SegmentFiles.is_foreign(self, segment: Segment) -> Bool {
-  @copy_id is not none and segment.copy_id != @copy_id
+  @copy_id is not none and segment.copy_id != @copy_id and not @is_corrected_by(segment)
+}
+
+// With no saved id, a stray is believed once the segments before it have been removed. The segment
+// that replaced them all can tell that this has happened.
+fn SegmentFiles.is_corrected_by(self, segment: Segment) -> Bool {
+  @saved_id is none
+    and segment.news is :compacted(_, replaced)
+    and replaced.stray_ends.has(@replica.cursor)
+}
+
+fn SegmentFiles.set_aside(edit self, stray: Segment, fault: Fault) {
+  if @saved_id is none { @stray_ends.add(stray.span.to) }
+  @lose_through(@last_number + 1, fault)
 }
 
 // A lost segment could have changed any row, so only the chunks that come after it count.

@@ -197,6 +197,44 @@ test "a copy from before segments had ids carries on, and still refuses a stray 
   })
 }
 
+// Makes a copy as a build from before segments had ids would have.
+fn capture_without_ids(source: Str, folder: Path) {
+  _ = output_of("capture {source} {folder}")
+  io.remove("{folder}/copy.id")
+  io.update("{folder}/segments/00000001.seg", sealed => without_id(sealed else []))
+}
+
+test "such a copy refuses another's compacted segment too" {
+  with_six_rows(() => {
+    capture_without_ids("live", "copy")
+    _ = output_of("init other")
+    _ = output_of("churn other --commits 1 --batch {each(1, 50)}")
+    capture_without_ids("other", "foreign")
+    for command in ["delete other 1", "capture other foreign", "compact foreign"] {
+      _ = output_of(command)
+    }
+
+    _ = output_of("delete live 10")
+    _ = output_of("capture live copy")
+    write_file(path_of_segment(2), without_id(segment_bytes(2)))
+    write_file(path_of_segment(3), io.read("foreign/segments/00000003.seg"))
+    expect output_of("status copy")
+      .ends_with("segment 3 is out of order, so only later chunks count\n")
+  })
+}
+
+test "but not its own, when a stray that it replaced is all that's left before it" {
+  with_six_rows(() => {
+    capture_without_ids("live", "copy")
+    stray = without_id(foreign_segments()[0])
+    write_file(path_of_segment(2), stray)
+    _ = output_of("capture live copy")
+    _ = output_of("compact copy")
+    write_file(path_of_segment(2), stray)
+    expect output_of("status copy") == "ready at position 10, with 6 rows\n"
+  })
+}
+
 test "other files beside the segments are left out" {
   with_four_segments(() => {
     for name in ["notes", "7.seg", "00000000.seg", "00000007.seg.bak"] {

@@ -2,7 +2,7 @@
 // range.
 import bytes { Bytes }
 import ./chunks { Chunk }
-import ./entries { Entry, Span, replay_catches_up, row_after, source_row }
+import ./entries { Cursor, Entry, Span, replay_catches_up, row_after, source_row }
 import ./keys { AssetKey, KeyRange }
 import ./pacing { ChunkSize }
 
@@ -13,7 +13,11 @@ pub type News =
   | compacted(chunk: Chunk, replaced: Replaced)  // Like `copied`, and no earlier segment counts.
 
 // The segments that a compacted one stands for, which are all of those before it.
-pub data Replaced { last_number: Size }
+pub data Replaced {
+  last_number: Size,
+  // Where those that didn't belong ended, if the copy had no id to tell by.
+  stray_ends: Set<Cursor>,
+}
 
 pub data Segment {
   span: Span,
