@@ -1,5 +1,6 @@
 // The engine, which weaves chunks of the source's table into its log, and seals the result.
 import cli
+import io
 import tasks
 import ./change_log { ChangeLog, reads_back_as }
 import ./chunks
@@ -15,10 +16,13 @@ pub data Options {
   max_chunk: ChunkSize = 16_384,  // the largest chunk
   chunks: Size?,  // stop after this many chunks
   follow: Duration?,  // keep running, and catch up again after each pause of this length
+  compact_at: SegmentCount?,  // compact a ready copy once it has this many segments
   row_time: Duration = 0s,  // act as if the source took this long to read each row
 } where (min_chunk else 1) <= max_chunk, "--min-chunk is above --max-chunk"
 
 pub Options is cli.Cli
+
+pub type SegmentCount = Int where 2 <= it, "must be 2 or more"
 
 fn Options.bounds(self) -> Bounds {
   Bounds { least: @min_chunk else min(64, @max_chunk), most: @max_chunk }
@@ -27,12 +31,7 @@ fn Options.bounds(self) -> Bounds {
 // A long backlog is sealed in pieces of about this size, so that it's never all in memory.
 const backlog_piece_bytes = 4 << 20
 
-pub type Engine {
-  log: ChangeLog,
-  table: LiveTable,
-  pub readonly files: SegmentFiles,
-  options: Options,
-}
+pub type Engine { log: ChangeLog, table: LiveTable, pub files: SegmentFiles, options: Options }
 
 // Its table is that history replayed up to some position.
 pub spec fn Engine.reads_from(self, history: [Entry]) -> Bool { @table.agrees_with(history) }
@@ -54,8 +53,9 @@ pub fn Engine.new(take log: ChangeLog, take files: SegmentFiles, options: Option
 }
 
 // Brings the copy up to date with the log, and then copies each range that isn't covered. A
-// suspect range is sealed as such first, so that it's still owed if this run is killed.
-pub fn Engine.capture(edit self, suspect: KeyRange?) {
+// suspect range is sealed as such first, so that it's still owed if this run is killed. If the
+// copy is then due to be compacted, the turn lasts until the result is dropped.
+pub fn Engine.capture(edit self, suspect: KeyRange?) -> io.Lock? {
   claim before SegmentFiles.append(_, segment) { (old self).may_seal(segment) }
 
   claim every log: List<Entry> {
@@ -75,7 +75,7 @@ pub fn Engine.capture(edit self, suspect: KeyRange?) {
   }
 
   spec before = self
-  _turn = @files.take_turn()
+  turn = @files.take_turn()
   @table.forget_if_restored(@log)
   if suspect is some(range) { @seal_suspect(range) }
 
@@ -99,6 +99,13 @@ pub fn Engine.capture(edit self, suspect: KeyRange?) {
     // What this run goes on to report has to be true of the files, and not just of its memory.
     if not @files.reread_if_changed() { break }
   }
+
+  if @is_compaction_due() { turn } else { none }
+}
+
+fn Engine.is_compaction_due(self) -> Bool {
+  least = @options.compact_at else return false
+  @files.replica.is_ready() and @files.numbers_on_disk().size >= least
 }
 
 fn Engine.seal_suspect(edit self, range: KeyRange) {

@@ -36,8 +36,9 @@ fn open_source(source: Path, copy_folder: Path) -> ChangeLog {
 fn drive(take engine: Engine, suspect: KeyRange?, follow: Duration?) {
   proved require every log: List<Entry> { engine.reads_from(log) }
 
-  engine.capture(suspect)
+  first_turn = engine.capture(suspect)
   print_state(engine.files)
+  end_round(edit engine.files, first_turn)
 
   pause = follow else return
   while tasks.sleep(pause) is :woke {
@@ -46,13 +47,20 @@ fn drive(take engine: Engine, suspect: KeyRange?, follow: Duration?) {
     }
 
     (reported, losses) = (summary(engine.files), engine.files.losses)
-    engine.capture(none)
+    turn = engine.capture(none)
     if engine.files.losses != losses {
       print_state(engine.files)
     } else if summary(engine.files) != reported {
       Console.print(summary(engine.files))
     }
+
+    end_round(edit engine.files, turn)
   }
+}
+
+// A round has only kept its turn if the copy is due to be compacted.
+fn end_round(edit files: SegmentFiles, take turn: io.Lock?) {
+  if turn is not none { run_compaction(edit files) }
 }
 
 pub fn compact(copy_folder: Path) {
@@ -64,12 +72,12 @@ pub fn compact(copy_folder: Path) {
   if files.numbers_on_disk().size == 1 and files.losses.is_empty() {
     Console.print("nothing to compact")
   } else {
-    compact_reported(edit files)
+    run_compaction(edit files)
   }
 }
 
-// Compacts a copy whose state has been printed. Call it during a turn.
-fn compact_reported(edit files: SegmentFiles) {
+// Call this once the copy's state has been printed.
+fn run_compaction(edit files: SegmentFiles) {
   // A loss mustn't be cleared while its report is still in a buffer, or if that has been lost.
   if Stdout.flush() is :failed(_) { fail error.other("the copy's state couldn't be printed") }
 
