@@ -96,6 +96,8 @@ pub fn Engine.capture(edit self, suspect: KeyRange?) -> io.Lock? {
       count += 1
     }
 
+    if @is_compaction_due() and @files.reread_if_decayed() { continue }
+
     // What this run goes on to report has to be true of the files, and not just of its memory.
     if not @files.reread_if_changed() { break }
   }

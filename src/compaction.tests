@@ -1,4 +1,5 @@
 // Compaction, through the whole program.
+import file_details
 import io
 import sim
 import tasks
@@ -510,5 +511,44 @@ test "whatever fails, a loss is never cleared before it has been printed" {
     after = output_of("status copy")
     expect after == status
       or (outcome.stdout.starts_with(status) and after == "{status.lines()[0]}\n")
+  })
+}
+
+// Damages segment 2, and leaves its size and time as they were.
+fn decay() {
+  path: Path = "copy/segments/00000002.seg"
+  before = io.stat(path) else panic("the copy has that segment")
+  io.open_to_write(path).write_at(20, "decay")
+  file_details.set_times(path, before.modified, before.modified)
+  expect io.stat(path) == before
+}
+
+test "a follower finds decay before it compacts, and makes up for it" {
+  with_four_segments(() => {
+    follower = start_command("capture live copy --follow 1m --compact-at 5")
+    wait(10s)
+    decay()
+    _ = output_of("delete live 60")
+    wait(2m)
+    follower.signal(:kill)
+    expect follower.stdout() == ready + """
+      chunk 0..29: 1 read, 0 collided
+      ready at position 16, with 4 rows
+      segment 2 is damaged, so only later chunks count
+      compacted 6 segments
+
+      """
+  })
+}
+
+test "a copy that decays while a compaction waits its turn is refused" {
+  with_four_segments(() => {
+    other_run = io.lock("copy/segments/")
+    compact = start_command("compact copy")
+    wait(1s)
+    decay()
+    _ = take other_run
+    expect (compact.wait_for_exit(1m), compact.stdout()) == (1, "")
+    expect segment_numbers() == [1, 2, 3, 4]
   })
 }

@@ -66,6 +66,7 @@ fn end_round(edit files: SegmentFiles, take turn: io.Lock?) {
 pub fn compact(copy_folder: Path) {
   var files = segment_files.open(copy_folder)
   _turn = files.take_turn()
+  _ = files.reread_if_decayed()
   if not files.replica.is_ready() { fail error.other("the copy isn't ready") }
 
   print_state(files)

@@ -224,11 +224,25 @@ pub fn SegmentFiles.reread_if_changed(edit self) -> Bool {
     })
     and @seen.all((number, stat) => @stat_of(number) == stat)
     and copy_ids.read(@id_file) == @saved_id
-  if not is_same {
-    self = SegmentFiles { ..read_all(@folder, @id_file), locked_folder: @locked_folder }
+  if not is_same { @reread() }
+  not is_same
+}
+
+// Like `reread_if_changed`, for damage that leaves a file's size and time alone. A compaction would
+// clear that loss before anyone had been told of it.
+pub fn SegmentFiles.reread_if_decayed(edit self) -> Bool {
+  for number in (@losses.last()?.last else @last_replaced) + 1..=@last_number {
+    if not @is_sealed(number) {
+      @reread()
+      return true
+    }
   }
 
-  not is_same
+  false
+}
+
+fn SegmentFiles.reread(edit self) {
+  self = SegmentFiles { ..read_all(@folder, @id_file), locked_folder: @locked_folder }
 }
 
 fn SegmentFiles.stat_of(self, number: Size) -> io.Stat? { io.stat(@path_of(number)) }
