@@ -552,3 +552,58 @@ test "a copy that decays while a compaction waits its turn is refused" {
     expect segment_numbers() == [1, 2, 3, 4]
   })
 }
+
+// A number picks one of the segments that are there.
+type Step =
+  | change(seed: u8)
+  | capture
+  | suspect
+  | recopy_and_compact
+  | compact
+  | damage(u8)
+  | remove(u8)
+  | back_up
+  | put_back(u8)
+
+fn Step.happen(self) {
+  numbers = segment_numbers()
+  match self {
+    :change(seed) => _ = output_of("churn live --commits 1 --batch 20 --keys 61 --seed {seed}")
+    :capture => _ = output_of("capture live copy --max-chunk 8")
+    :suspect => _ = output_of("recopy live copy 20..30 --chunks 0")
+    :recopy_and_compact => {
+      _ = output_of("recopy live copy 25..45 --compact-at 2")
+      expect segment_numbers().size == 1
+    }
+    :compact => {
+      exported = run_command("export copy")
+      expect run_command("compact copy").exit_code == exported.exit_code
+      expect run_command("export copy") == exported
+      expect segment_numbers().size == if exported.exit_code == 0 { 1 } else { numbers.size }
+    }
+    :damage(_) | :remove(_) if numbers.is_empty() => {}
+    :damage(pick) => damage(path_of_segment(numbers[pick % numbers.size]))
+    :remove(pick) => remove_file(path_of_segment(numbers[pick % numbers.size]))
+    :back_up => if not numbers.is_empty() { mirror("copy", "backup") }
+    :put_back(pick) => {
+      names = io.list_names("backup/segments")
+      name = names[pick % names.size]
+      io.copy_file("backup/segments/{name}", "copy/segments/{name}")
+    }
+  }
+}
+
+test "after any mix of steps a ready copy is exact, and a capture makes one" (steps: [Step; 10]) {
+  with_four_segments(() => {
+    Step.back_up.happen()
+    for step in steps {
+      step.happen()
+      if output_of("status copy").starts_with("ready") { expect_exact_copy() }
+    }
+
+    _ = output_of("capture live copy")
+    Step.compact.happen()
+    expect run_command("export copy").stdout == output_of("dump live")
+    expect output_of("status copy").lines().size == 1
+  })
+}

@@ -1,5 +1,5 @@
 #!/bin/sh
-# Copies a million rows, and then follows a backlog that's too long for one segment.
+# Copies a million rows, follows a backlog that's too long for one segment, and compacts the copy.
 set -eu
 
 awk 'BEGIN {
@@ -20,6 +20,12 @@ before=$(ls copy/segments | wc -l)
 "$PROGRAM" dump live > expected
 "$PROGRAM" export copy | cmp - expected
 "$PROGRAM" verify live copy
+
+"$PROGRAM" compact copy
+[ "$(ls -A copy/segments | wc -l)" = 1 ]
+"$PROGRAM" export copy | cmp - expected
+"$PROGRAM" capture live fresh > /dev/null
+[ "$(cat copy/segments/* | wc -c)" -le "$(cat fresh/segments/* | wc -c)" ]
 
 # The largest batch is committed, and leaves an earlier copy as it was.
 "$PROGRAM" init small
