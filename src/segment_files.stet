@@ -110,7 +110,10 @@ fn read_all(folder: Path, id_file: Path) -> SegmentFiles {
 pub fn SegmentFiles.take_turn(edit self) -> io.Lock {
   @locked_folder = io.stat(@folder)
   lock = wait_for_lock(@folder)
-  while segment_folder.fetch(@folder, @last_number + 1) is some(file) { @take_file(file) }
+  while @read_error is none and segment_folder.fetch(@folder, @last_number + 1) is some(file) {
+    @take_file(file)
+  }
+
   @sync_names()
   _ = @reread_if_changed()
   lock

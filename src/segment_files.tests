@@ -1,3 +1,4 @@
+import file_details
 import io
 import tasks
 import server/scenarios {
@@ -406,4 +407,14 @@ test "whatever happens in a follower's pause, it does just what a new run would"
   events: [Event; 5],
 ) {
   expect status_after(events, is_follower: true) == status_after(events, is_follower: false)
+}
+
+test "a folder that can be listed but not entered fails a report, and a follower too" {
+  with_four_segments(() => {
+    follower = start_command("capture live copy --follow 1m")
+    wait(10s)
+    file_details.chmod("copy/segments", 0o600)
+    expect refusal_of("status copy").contains("copy/segments/00000001.seg")
+    expect follower.wait_for_exit(5m) == 1
+  })
 }

@@ -36,14 +36,14 @@ pub fn Walk.new(folder: Path) -> Walk {
 }
 
 pub fn Walk.next(edit self) -> SegmentFile? {
-  @last_tried += 1
   loop {
+    // An unreadable file counts as a gap, since the same error may be given for every number.
+    is_at_gap = @last_tried > (@last_read?.0 else 0)
+    @last_tried = if is_at_gap { try @far_side_of(@last_tried) } else { @last_tried + 1 }
     if take fetch(@folder, @last_tried) is some(file) {
       if file.contents is :readable(stat, _) { @last_read = (file.number, stat) }
       return file
     }
-
-    @last_tried = try @far_side_of(@last_tried)
   }
 }
 
