@@ -204,6 +204,8 @@ fn Engine.copy_chunk(edit self, wanted: KeyRange) {
       and identical(segment, Segment { ..woven, next_chunk_size: segment.next_chunk_size })
   }
 
+  claim before Console.print(line) { not line.starts_with("ready") }
+
   // Each chunk makes progress.
   claim if succeeds { not @files.replica.pending.has(wanted.first) }
 

@@ -64,6 +64,8 @@ fn end_round(edit files: SegmentFiles, take turn: io.Lock?) {
 }
 
 pub fn compact(copy_folder: Path) {
+  claim ChangeLog.append never called and change_log.create never called
+
   var files = segment_files.open(copy_folder)
   _turn = files.take_turn()
   _ = files.reread_if_decayed()

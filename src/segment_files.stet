@@ -43,6 +43,7 @@ pub type SegmentFiles {
   claim every log: List<Entry> {
     if every segment in @believed { segment.is_true_to(log) } { @replica.agrees_with(log) }
   }
+  claim if @believed.last() is some(segment) { @replica.cursor == segment.span.to }
 
 // What "ready" has to mean. A chunk that counts covers every key, and if the segments that count
 // are true of a log, the rows are exactly that source's at the replica's position.
@@ -83,7 +84,8 @@ pub fn create(copy_folder: Path) {
   io.make_folders("{copy_folder}/segments")
 }
 
-// This needs no lock, since a segment appears whole, and then never changes.
+// This needs no lock, since a segment appears whole, and then never changes. If a compaction
+// removes one before it has been read, this starts again.
 pub fn open(copy_folder: Path) -> SegmentFiles {
   folder: Path = "{copy_folder}/segments"
   if not io.exists(folder) { fail error.other("{copy_folder} isn't a copy") }
@@ -139,6 +141,7 @@ fn SegmentFiles.check_still_locked(self) {
 pub fn SegmentFiles.append(edit self, take segment: Segment) {
   require @replica.can_follow(segment.span)
 
+  claim before SegmentFiles.seal_next(_, next) { identical(next, segment) }
   claim if succeeds {
     @last_number == old @last_number + 1 and @replica.cursor == segment.span.to
   }
@@ -173,6 +176,26 @@ fn SegmentFiles.seal_next(edit self, take segment: Segment) {
 pub fn SegmentFiles.compact(edit self) -> Size {
   require @replica.is_ready()
 
+  // Even if it fails, the copy is as it was, for this run and for a reader of the new segment.
+  claim @holds_same_as(old self)
+  claim before SegmentFiles.seal_next(_, segment) { (old self).is_summed_up_by(segment) }
+  claim if succeeds { @losses.is_empty() and @last_number == old @last_number + 1 }
+
+  // The new segment is as true of the source as those that it replaces.
+  claim before SegmentFiles.seal_next(_, segment) {
+    every log: List<Entry> {
+      if every earlier in old @believed { earlier.is_true_to(log) } { segment.is_true_to(log) }
+    }
+  }
+
+  // Only earlier segments are removed, and only once the new one has been saved and read back.
+  claim before SegmentFiles.remove_replaced(_, number) {
+    number <= old @last_number
+      and io.save_new returned _
+      and last SegmentFiles.is_sealed(_, checked) returned true
+      and checked == old @last_number + 1
+  }
+
   // Once those before it are gone, only a listing can lead to the new segment.
   if @last_number >= highest_listed_number {
     fail error.other("the copy's segment numbers are too high to compact, so start a new copy")
@@ -188,6 +211,28 @@ pub fn SegmentFiles.compact(edit self) -> Size {
   numbers.size
 }
 
+// Both are ready, with the same rows, at the same place in the log, and would copy on alike.
+spec fn SegmentFiles.holds_same_as(self, other: SegmentFiles) -> Bool {
+  @replica.cursor == other.replica.cursor
+    and @chunk_size == other.chunk_size
+    and every key: AssetKey {
+      not @replica.pending.has(key)
+        and not other.replica.pending.has(key)
+        and @replica.inventory.rows.get(key) == other.replica.inventory.rows.get(key)
+    }
+}
+
+// The copy is ready, and the segment is a compacted one that has its rows, cursor and chunk size.
+spec fn SegmentFiles.is_summed_up_by(self, segment: Segment) -> Bool {
+  segment.news is :compacted(chunk, _)
+    and chunk.range == all_keys
+    and segment.span.to == @replica.cursor
+    and segment.next_chunk_size == @chunk_size
+    and every key: AssetKey {
+      not @replica.pending.has(key) and chunk.rows.get(key) == @replica.inventory.rows.get(key)
+    }
+}
+
 fn SegmentFiles.as_one_segment(self) -> Segment {
   replaced = Replaced { last_number: @last_number, stray_ends: @stray_ends }
   Segment {
@@ -198,6 +243,9 @@ fn SegmentFiles.as_one_segment(self) -> Segment {
 }
 
 fn SegmentFiles.remove_replaced(edit self, number: Size) {
+  claim before io.remove(path, _) { path == (old self).path_of(number) }
+  claim never uses files except [files.read, io.remove]
+
   // A restore takes no turn, and may have taken the compacted segment away.
   if @stat_of(@last_number) != @seen[@last_number] {
     fail error.other("{@path_of(@last_number)} changed while this run was compacting")
@@ -314,6 +362,23 @@ fn SegmentFiles.take_in(edit self, unsealed: Segment?) {
       }
   } else {
     @believed.size == 0 and @copy_id == old @copy_id and @losses.size == old @losses.size + 1
+  }
+
+  // Whatever came before a compacted segment that's believed, the copy is then just what that
+  // holds.
+  claim if unsealed is some(segment) and segment.news is :compacted(chunk, _) {
+    if chunk.range == all_keys and @believed.size > 0 {
+      @is_summed_up_by(segment) and @read_error is none
+    }
+  }
+
+  // And with a saved id, nothing that came before can keep it from being believed.
+  claim if unsealed is some(segment) and segment.news is :compacted(_, replaced) {
+    if @saved_id is not none
+        and segment.copy_id == @saved_id
+        and replaced.last_number == old @last_number {
+      identical(@believed, [segment])
+    }
   }
 
   // Whatever the file holds, it doesn't take the copy back to an earlier position, unless it
