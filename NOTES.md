@@ -1,5 +1,11 @@
 # Notes
 
+## Open questions
+- May a compaction write a new copy.id when that's missing or damaged? For now it doesn't, since it's to
+  leave alone what isn't a segment. If such a copy loses every segment that had its id, its repair picks
+  a new one. Should a segment from before that repair then be put back, even a replaced one, the later
+  segments look like another copy's. Rule 6 wins, so the copy isn't ready until the next capture.
+
 ## Rules that must always hold
 1. A row from a chunk never overrides a newer change.
 2. A row from a chunk never revives a deleted row.
@@ -52,7 +58,12 @@
   but its own, it's out of order.
 - `compact` and `--compact-at` count segments' files, including damaged, stray and replaced ones, and
   not missing ones. A folder is never counted or removed, whatever it's called.
-- If a compacted segment is lost, the numbers that it replaced are reported as missing too.
+  The count is printed with commas, as rows are: `compacted 4,893 segments`.
+- If a compacted segment is lost, the numbers that it replaced are reported as missing too. If it was
+  the only one and is removed, the copy starts again at segment 1, with no warning. Putting it back then
+  replaces those new segments that have lower numbers, and can take the copy back to its position.
+- Nothing is compacted if the copy's state can't be printed first.
+- A compaction is refused if a stray file has pushed the copy's segment numbers up to 10^15.
 - A source that's been restored to before a copy's position is refused, and needs a new copy, or one
   that's been restored too.
 - A capture fails if a restore takes back what its open chunk read. The next one reads that again.
