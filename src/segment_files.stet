@@ -398,6 +398,12 @@ fn SegmentFiles.take_in(edit self, unsealed: Segment?) {
 // A compacted segment goes by its number, since what's left of those before it could be anything.
 // But if they have no id, only its cursor shows whether it's from the same copy.
 fn SegmentFiles.comes_next(self, segment: Segment) -> Bool {
+  claim if segment.news is :compacted(_, replaced) {
+    if result { replaced.last_number == @last_number }
+  } else {
+    result == @replica.can_follow(segment.span)
+  }
+
   follows = @replica.can_follow(segment.span)
   :compacted(_, replaced) = segment.news else return follows
   replaced.last_number == @last_number
@@ -412,6 +418,8 @@ fn SegmentFiles.is_foreign(self, segment: Segment) -> Bool {
 // With no saved id, a stray is believed once the segments before it have been removed. The segment
 // that replaced them all can tell that this has happened.
 fn SegmentFiles.is_corrected_by(self, segment: Segment) -> Bool {
+  claim if result { @saved_id is none and segment.news is :compacted(..) }
+
   @saved_id is none
     and segment.news is :compacted(_, replaced)
     and replaced.stray_ends.has(@replica.cursor)
