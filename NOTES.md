@@ -1,15 +1,10 @@
 # Notes
 
-## Open questions
-- May a compaction write a new copy.id when that's missing or damaged? For now it doesn't, since it's to
-  leave alone what isn't a segment. If such a copy loses every segment that had its id, its repair picks
-  a new one. Should a segment from before that repair then be put back, even a replaced one, the later
-  segments look like another copy's. Rule 6 wins, so the copy isn't ready until the next capture.
-
 ## Rules that must always hold
 1. A row from a chunk never overrides a newer change.
 2. A row from a chunk never revives a deleted row.
-3. The copy is called ready only when every key range is covered.
+3. The copy is called ready only when every key range is covered. The "ready" of `export --keys` speaks
+   only for the keys that were asked for.
 4. A ready copy equals the source exactly, at the log position that it states, also when commits are
    recovered while a chunk is open, and after any mix of captures, recopies, damage and compactions.
 5. A kill or a power cut loses no acknowledged change and no sealed work, and the next run carries on.
@@ -21,6 +16,8 @@
 9. Compaction never changes a copy's rows, position or readiness, as any reader sees them, even if
    it's interrupted. It never makes a reader wait, fail or report a loss, and never writes to the source.
 10. A segment is removed only once a sound one that replaces it is safely on disk.
+11. `export --keys` prints exactly the source's rows in that range, at the position that it states. It
+    prints nothing while any key in the range is still to be copied, and no other key holds it up.
 
 ## Other rules that a user would notice
 - A key is an asset number, a whole number from 0 to 2^63 - 1, and a row has a name, a location and a
@@ -39,6 +36,9 @@
 - A suspended capture or recopy still holds up other runs on the same copy, unless it's between rounds.
 - A copy is "ready" as of its own position, however far the source has moved on since.
 - A copy isn't ready while a suspect range is being recopied.
+- A key that's still to be copied holds up `export --keys` even if it has no row. The refusal lists all
+  of `status`'s ranges that reach into the one asked for, cut down to it. Those that touch aren't joined.
+- `export --keys` says nothing of lost segments, once later chunks cover its range.
 - If a copy's newest segments are removed, it goes back to its earlier position, with no warning. A
   range that they marked as suspect is trusted again.
 - A segment that can't be read at all fails every command on its copy, until it's removed, unless a
@@ -62,6 +62,9 @@
 - If a compacted segment is lost, the numbers that it replaced are reported as missing too. If it was
   the only one and is removed, the copy starts again at segment 1, with no warning. Putting it back then
   replaces those new segments that have lower numbers, and can take the copy back to its position.
+- A compaction never writes a new id for a copy whose copy.id is missing or damaged. If such a copy loses
+  every segment that had its id, its repair picks a new one. Putting back a segment from before that
+  repair, even a replaced one, then leaves the copy not ready until the next capture.
 - Nothing is compacted if the copy's state can't be printed first.
 - A compaction is refused if a stray file has pushed the copy's segment numbers up to 10^15.
 - A source that's been restored to before a copy's position is refused, and needs a new copy, or one
