@@ -394,6 +394,20 @@ fn lose_id_file() {
   if each(true, false) { remove_file("copy/copy.id") } else { damage("copy/copy.id", 3) }
 }
 
+test "it writes no new id for a copy whose id file is missing or damaged" {
+  with_four_segments(() => {
+    lose_id_file()
+    id_file = read_file_bytes("copy/copy.id")
+    mirror("copy", "backup")
+    _ = output_of(each("compact copy", "capture live copy --compact-at 2"))
+    expect segment_numbers() == [5] and read_file_bytes("copy/copy.id") == id_file
+
+    // If the compacted segment had a new id, this would make it look like another copy's.
+    put_back(1)
+    expect output_of("status copy") == ready
+  })
+}
+
 test "with no id file, a replaced stray that's left first doesn't give the copy its id" {
   with_four_segments(() => {
     lose_id_file()
