@@ -1,12 +1,12 @@
 // The commands that make or show a copy.
 import error
 import io
+import system
 import tasks
 import ./capture { Engine }
 import ./change_log { ChangeLog, reads_back_as }
 import ./entries { Entry }
-import ./keys { KeyRange }
-import ./replica { Replica }
+import ./keys { AssetKey, KeyRange, all_keys }
 import ./segment_files { SegmentFiles }
 import ./sheets
 
@@ -90,28 +90,44 @@ fn run_compaction(edit files: SegmentFiles) {
 
 pub fn print_status(copy_folder: Path) { print_state(segment_files.open(copy_folder)) }
 
-pub fn export_rows(copy_folder: Path) {
-  claim before sheets.print_rows(rows) {
-    any Replica.is_ready(replica) returned true { identical(replica.inventory, rows) }
-  }
+pub fn export_rows(copy_folder: Path, wanted: KeyRange?) {
+  spec asked = wanted else all_keys
 
-  // The rows are an exact copy's, and the position that's stated is the same copy's.
+  // The rows are an exact range's, and the position that's stated is the same copy's.
   claim before sheets.print_rows(rows) {
     last segment_files.open returned files
-      and files.is_exact()
-      and identical(files.replica.inventory, rows)
+      and files.is_exact_in(asked)
+      and files.replica.inventory.is_listed_by(rows, asked)
   }
 
   claim if succeeds { sheets.print_rows returned _ and io.print_error called }
-  claim segment_files.open.calls.size <= 1
+  claim segment_files.open.calls.size <= 1 and sheets.print_rows.calls.size <= 1
   claim before io.print_error(line) {
-    last segment_files.open returned files and says_ready_at(line, files.replica.cursor.position)
+    last segment_files.open returned files
+      and says_ready_at(line, files.replica.cursor.position)
+      and last sheets.print_rows(rows) returned _
+      and line == ready_line(files.replica.cursor.position, rows.entries().size)
   }
 
+  // No key outside the range holds it up.
+  claim after segment_files.open returned files {
+    sheets.print_rows called
+      or any key: AssetKey { asked.has(key) and files.replica.pending.has(key) }
+  }
+
+  claim never uses files except [files.read, io.sync]
+
   files = segment_files.open(copy_folder)
-  if not files.replica.is_ready() { fail error.other("the copy isn't ready") }
-  sheets.print_rows(files.replica.inventory)
-  io.print_error(summary(files))
+  range = wanted else all_keys
+  pending = files.replica.pending.inside(range)
+  if not pending.is_empty() {
+    if wanted is none { fail error.other("the copy isn't ready") }
+    fail error.other("the copy isn't ready, with keys {system.unquoted_line("{pending}")} to copy")
+  }
+
+  rows = files.replica.inventory.rows_in(range)
+  sheets.print_rows(rows)
+  io.print_error(ready_line(files.replica.cursor.position, rows.count()))
 }
 
 // Compares every covered key with the source, as it was at the copy's position.
@@ -148,7 +164,7 @@ fn print_state(files: SegmentFiles) {
 pub spec fn is_honest(line: [u8]) -> Bool {
   if line.starts_with("ready") {
     any summary(files) returned _ {
-      files.is_exact() and says_ready_at(line, files.replica.cursor.position)
+      files.is_exact_in(all_keys) and says_ready_at(line, files.replica.cursor.position)
     }
   }
 }
@@ -159,7 +175,7 @@ spec fn says_ready_at(line: [u8], position: Size) -> Bool {
 
 fn summary(files: SegmentFiles) -> Text {
   claim if files.replica.is_ready() {
-    files.is_exact() and says_ready_at(result, files.replica.cursor.position)
+    files.is_exact_in(all_keys) and says_ready_at(result, files.replica.cursor.position)
   } else {
     result.starts_with("not ready")
   }
@@ -167,9 +183,12 @@ fn summary(files: SegmentFiles) -> Text {
   replica = files.replica
   position = replica.cursor.position
   if replica.is_ready() {
-    "ready at position {position}, with {replica.inventory.rows.size.with_noun("row", "rows")}"
+    ready_line(position, replica.inventory.rows.size)
   } else {
-    ranges = replica.pending.ranges.map(range => "{range}").join(", ")
-    "not ready at position {position}, with keys {ranges} to copy"
+    "not ready at position {position}, with keys {replica.pending} to copy"
   }
+}
+
+fn ready_line(position: Size, row_count: Size) -> Text {
+  "ready at position {position}, with {row_count.with_noun("row", "rows")}"
 }

@@ -91,6 +91,7 @@ test "a segment that can't be read at all fails the command, which names its fil
     command = each(
       "status copy",
       "export copy",
+      "export copy --keys 10",
       "verify live copy",
       "capture live copy",
       "recopy live copy 1",

@@ -7,6 +7,9 @@ import ./keys { AssetKey, KeyRange }
 pub type Inventory { pub readonly rows: SortedMap<AssetKey, Item> }
   claim @rows.is_valid()
 
+// Some of a table's rows, which are borrowed from it.
+pub type Rows = sorted.Iter<AssetKey, Item>
+
 // It has exactly the rows that the source had when its log was `position` entries long.
 pub spec fn Inventory.is_source_at(self, log: [Entry], position: Int) -> Bool {
   0 <= position <= log.size
@@ -102,6 +105,25 @@ fn Inventory.clear(edit self, range: KeyRange) {
   _ = @rows.remove(range.last)
 }
 
+// `rows` has each of its rows in the range, once and in key order, and no others.
+pub spec fn Inventory.is_listed_by(self, rows: Rows, range: KeyRange) -> Bool {
+  listed = rows.entries()
+  not rows.is_reversed()
+    and sorted.is_ascending(listed)
+    and (every row in listed { range.has(row.key) and @rows.get(row.key) == row.value })
+    and every key: AssetKey {
+      if range.has(key) and @rows.has(key) {
+        any row in listed { row.key == key }
+      }
+    }
+}
+
+pub fn Inventory.rows_in(self, range: KeyRange) -> Rows {
+  claim result.is_valid() and @is_listed_by(result, range)
+
+  @rows.iter().at_least(range.first).at_most(range.last)
+}
+
 // Reads as much of the range, from its start, as holds no more than `max_rows`.
 pub fn Inventory.read_chunk(self, wanted: KeyRange, max_rows: Int) -> Chunk {
   require max_rows >= 1
@@ -110,7 +132,7 @@ pub fn Inventory.read_chunk(self, wanted: KeyRange, max_rows: Int) -> Chunk {
     if result.range.has(key) { result.rows.get(key) == @rows.get(key) }
   }
 
-  left_out = @rows.iter().at_least(wanted.first).at_most(wanted.last).get(max_rows)
+  left_out = @rows_in(wanted).get(max_rows)
   last = if left_out is some(row) { row.key - 1 } else { wanted.last }
   @read_range(KeyRange { first: wanted.first, last })
 }
@@ -122,7 +144,7 @@ pub fn Inventory.read_range(self, range: KeyRange) -> Chunk {
   }
 
   var rows = Map<AssetKey, Item>()
-  for row in @rows.iter().at_least(range.first).at_most(range.last) {
+  for row in @rows_in(range) {
     invariant every left in _rest.entries() { identical(@rows.get(left.key), some(left.value)) }
     invariant every key: AssetKey {
       if range.has(key) {

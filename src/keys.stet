@@ -34,6 +34,10 @@ fn parse_key(text: Str) -> AssetKey? {
 // The ranges are in order, and don't overlap.
 pub type KeySet { pub readonly ranges: List<KeyRange> }
 
+pub KeySet is Shown {
+  fn text(self) -> Text { @ranges.map(range => "{range}").join(", ") }
+}
+
 pub fn KeySet.full() -> KeySet {
   claim every key: AssetKey { result.has(key) }
 
@@ -46,6 +50,18 @@ pub fn KeySet.is_empty(self) -> Bool {
   claim result == every key: AssetKey { not @has(key) }
 
   @ranges.is_empty()
+}
+
+pub fn KeySet.inside(self, bounds: KeyRange) -> KeySet {
+  claim every key: AssetKey { result.has(key) == (@has(key) and bounds.has(key)) }
+
+  var kept = List<KeyRange>()
+  for range in @ranges {
+    (first, last) = (max(range.first, bounds.first), min(range.last, bounds.last))
+    if first <= last { kept.push(KeyRange { first, last }) }
+  }
+
+  KeySet { ranges: kept }
 }
 
 pub fn KeySet.remove(edit self, gone: KeyRange) {

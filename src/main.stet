@@ -39,14 +39,19 @@ type Command =
   // say whether a copy is ready, and at what log position
   | status(copy_folder: cli.File)
   // print a ready copy's rows as CSV, and its position on standard error
-  | export(copy_folder: cli.File)
+  | export(copy_folder: cli.File, ExportOptions)
 
 data DumpOptions {
   at: Size?,  // print them as they were at this log position
 }
 
+data ExportOptions {
+  keys: KeyRange?,  // print only these keys, such as 10..20, even if others are still to be copied
+}
+
 Command is cli.Cli
 DumpOptions is cli.Cli { at as "--at POSITION" }
+ExportOptions is cli.Cli { keys as "--keys RANGE" }
 
 // Apart from writing the source's log and head, and removing the segments that a compaction has
 // replaced, no command changes, replaces or removes a file.
@@ -110,7 +115,7 @@ fn run(command: Command) {
     :compact(folder) => copy_commands.compact(folder.path())
     :verify(source, folder) => copy_commands.verify(source.path(), folder.path())
     :status(folder) => copy_commands.print_status(folder.path())
-    :export(folder) => copy_commands.export_rows(folder.path())
+    :export(folder, options) => copy_commands.export_rows(folder.path(), options.keys)
   }
 }
 

@@ -5,7 +5,7 @@ import error
 import io
 import ./copy_ids
 import ./entries { Cursor, Entry, Span, source_row }
-import ./keys { AssetKey, all_keys }
+import ./keys { AssetKey, KeyRange, all_keys }
 import ./pacing { ChunkSize }
 import ./replica { Replica }
 import ./seal
@@ -45,17 +45,19 @@ pub type SegmentFiles {
   }
   claim if @believed.last() is some(segment) { @replica.cursor == segment.span.to }
 
-// What "ready" has to mean. A chunk that counts covers every key, and if the segments that count
-// are true of a log, the rows are exactly that source's at the replica's position.
-pub spec fn SegmentFiles.is_exact(self) -> Bool {
+// What "ready" has to mean. A chunk that counts covers every key in the range, and if the segments
+// that count are true of a log, those rows are exactly that source's at the replica's position.
+pub spec fn SegmentFiles.is_exact_in(self, range: KeyRange) -> Bool {
   every key: AssetKey {
-    not @replica.pending.has(key)
-      and (any segment in @believed { segment.covers(key) })
-      and every log: List<Entry> {
-        if every segment in @believed { segment.is_true_to(log) } {
-          @replica.inventory.rows.get(key) == source_row(log, @replica.cursor.position, key)
+    if range.has(key) {
+      not @replica.pending.has(key)
+        and (any segment in @believed { segment.covers(key) })
+        and every log: List<Entry> {
+          if every segment in @believed { segment.is_true_to(log) } {
+            @replica.inventory.rows.get(key) == source_row(log, @replica.cursor.position, key)
+          }
         }
-      }
+    }
   }
 }
 

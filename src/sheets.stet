@@ -2,7 +2,7 @@
 import csv
 import io
 import ./entries { Entry, Item }
-import ./inventory { Inventory }
+import ./inventory { Rows }
 import ./keys { AssetKey }
 
 data Line { key: AssetKey, name: Text, location: Text, status: Text }
@@ -14,10 +14,10 @@ pub fn parse_puts(text: Str) -> List<Entry> {
   })
 }
 
-pub fn print_rows(inventory: Inventory) {
+pub fn print_rows(rows: Rows) {
   io.with_stdout(print => {
     print("key,name,location,status\n")
-    for (key, item) in inventory.rows.pairs() {
+    for (key, item) in rows.pairs() {
       print(line_of(["{key}", item.name, item.location, item.status]))
     }
   })

@@ -38,7 +38,7 @@ pub fn load(source: Path, file: Path?) {
 
 pub fn dump(source: Path, position: Size?) {
   log = change_log.open(source)
-  sheets.print_rows(log.inventory_at(position else log.head().position))
+  sheets.print_rows(log.inventory_at(position else log.head().position).rows.iter())
 }
 
 pub fn print_log(source: Path) {

@@ -1,0 +1,102 @@
+// `export --keys`, through the whole program.
+import io
+import server/scenarios { CommandResult, remove_file, run_command }
+import ./helpers {
+  damage, output_of, path_of_segment, with_four_segments, with_six_rows, with_source,
+}
+
+with scenarios
+
+const header = "key,name,location,status\n"
+
+fn export_keys(range: Str) -> CommandResult { run_command("export copy --keys {range}") }
+
+// An export of those of `with_six_rows`'s rows.
+fn pumps_at(position: Int, keys: [Int]) -> CommandResult {
+  CommandResult {
+    stdout: header + keys.map(key => "{key},pump,ICU,ready\n").join(""),
+    stderr: "ready at position {position}, with {keys.size.with_noun("row", "rows")}\n",
+  }
+}
+
+fn refused_for(ranges: Str) -> CommandResult {
+  CommandResult {
+    exit_code: 1,
+    stderr: "weave: the copy isn't ready, with keys {ranges} to copy\n",
+  }
+}
+
+test "a block is refused until it has been copied, and is then printed alone" {
+  with_source(() => {
+    (bed, ventilator) = ("299,Bed,Ward 3,cleaning\n", "200,Ventilator,\"Ward 3, bay 2\",in use\n")
+    input = "{header}{bed}101,Infusion pump,ICU,ready\n300,Monitor,Theatre 1,ready\n{ventilator}"
+    expect run_command("load live -", input: input).stdout == "committed at position 4\n"
+    expect output_of("capture live copy --max-chunk 2 --chunks 1")
+      == "chunk 0..298: 2 read, 0 collided\nnot ready at position 6, with keys 299..end to copy\n"
+    expect export_keys("200..350") == refused_for("299..350")
+
+    expect output_of("capture live copy")
+      == "chunk 299..end: 2 read, 0 collided\nready at position 8, with 4 rows\n"
+    expect export_keys("200..299") == CommandResult {
+      stdout: "{header}{ventilator}{bed}",
+      stderr: "ready at position 8, with 2 rows\n",
+    }
+
+    expect export_keys("301..end") == pumps_at(8, [])
+  })
+}
+
+test "a range that recopy wouldn't take is a wrong command line" {
+  with_four_segments(() => {
+    outcome = export_keys(each("299..200", "", "10..", "..20", "-1", "1,2", "9223372036854775808"))
+    expect outcome.exit_code == 2 and outcome.stdout == "" and outcome.stderr.contains("--keys")
+  })
+}
+
+test "both ends are included, even the lowest and highest keys, and it needs no source" {
+  with_six_rows(() => {
+    highest = Int.max_value()
+    for key in [0, highest] { _ = output_of("put live {key} pump ICU ready") }
+    _ = output_of("capture live copy")
+    io.remove_tree("live")
+
+    expect export_keys("20..40") == pumps_at(10, [20, 30, 40])
+    expect export_keys("21..39") == pumps_at(10, [30])
+    expect export_keys("21..29") == pumps_at(10, [])
+    expect export_keys("0") == pumps_at(10, [0])
+    expect export_keys("60..end") == pumps_at(10, [60, highest])
+    expect export_keys("0..end") == run_command("export copy")
+  })
+}
+
+test "only the suspect keys inside the range hold it up, even if they have no rows" {
+  with_six_rows(() => {
+    _ = output_of("capture live copy")
+    for range in ["55..end", "15..25", "26"] {
+      _ = output_of("recopy live copy {range} --chunks 0")
+    }
+
+    expect export_keys("0..14") == pumps_at(8, [10])
+    expect export_keys("27..54") == pumps_at(8, [30, 40, 50])
+    expect export_keys("0..15") == refused_for("15..15")
+    expect export_keys("17..22") == refused_for("17..22")
+    expect export_keys("26..55") == refused_for("26..26, 55..55")
+    expect export_keys("0..end") == refused_for("15..25, 26..26, 55..end")
+  })
+}
+
+test "a refusal gives every part, though they're more than a log line usually holds" {
+  with_four_segments(() => {
+    parts = List.filled_by(30, step => "{(1 << 62) + 2 * step}..{(1 << 62) + 2 * step}")
+    for part in parts { _ = output_of("recopy live copy {part} --chunks 0") }
+    expect export_keys("0..end") == refused_for(parts.join(", "))
+  })
+}
+
+test "after a loss, only later chunks are exported, so the row that it deleted isn't revived" {
+  with_four_segments(() => {
+    if each(true, false) { remove_file(path_of_segment(2)) } else { damage(path_of_segment(2)) }
+    expect export_keys("10..40") == refused_for("10..29")
+    expect export_keys("30..end") == pumps_at(13, [30, 40, 50, 60])
+  })
+}
