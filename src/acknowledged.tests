@@ -3,7 +3,7 @@
 import sim
 import tasks
 import server/scenarios { CommandResult, power_loss, run_command, wait }
-import ./helpers { output_of, with_source }
+import ./helpers { output_of, position_in, with_source }
 
 with scenarios
 
@@ -12,11 +12,6 @@ type Key = Int where 0 <= it <= 5
 
 // A write that was acknowledged. `line` is the row as an export should have it, or "" for a delete.
 data Receipt { position: Int, key: Key, line: Text }
-
-fn position_in(text: Str) -> Int {
-  rest = text.cut_text("at position ").1 else panic("it states a position")
-  rest.cut(',').0.trim().to_int() else panic("a position is a number")
-}
 
 // Puts a row with that status, or deletes it if there's none.
 fn write(key: Key, status: Str?) -> Receipt {

@@ -8,13 +8,18 @@ import server/scenarios {
   start_command, wait, write_file,
 }
 import ./helpers {
-  damage, expect_exact_copy, mirror, output_of, path_of_segment, refusal_of, segment_bytes,
-  segment_numbers, with_four_segments, with_six_rows, with_source,
+  damage, expect_exact_copy, expect_exact_range_or_refusal, mirror, output_of, path_of_segment,
+  refusal_of, segment_bytes, segment_numbers, with_four_segments, with_six_rows, with_source,
 }
 
 with scenarios
 
-const reports: List<Text> = ["status copy", "export copy", "verify live copy"]
+const reports: List<Text> = [
+  "status copy",
+  "export copy",
+  "export copy --keys 5..35",
+  "verify live copy",
+]
 
 fn answers() -> List<CommandResult> { reports.map(report => run_command(report)) }
 
@@ -607,12 +612,20 @@ fn Step.happen(self) {
   }
 }
 
-test "after any mix of steps a ready copy is exact, and a capture makes one" (steps: [Step; 10]) {
+// The steps' rows have keys up to 60.
+type Bound = Int where 0 <= it <= 70
+
+test "after any mix of steps a ready copy or range is exact, and a capture makes one" (
+  steps: [Step; 10],
+  a: Bound,
+  b: Bound,
+) {
   with_four_segments(() => {
     Step.back_up.happen()
     for step in steps {
       step.happen()
       if output_of("status copy").starts_with("ready") { expect_exact_copy() }
+      expect_exact_range_or_refusal(min(a, b), max(a, b))
     }
 
     _ = output_of("capture live copy")

@@ -1,6 +1,6 @@
 // Helpers for the tests that run the real main on a simulated machine.
 import io
-import server/scenarios { read_file_bytes, run_command, write_file }
+import server/scenarios { CommandResult, read_file_bytes, run_command, write_file }
 import ./main
 
 // Runs a scene on a machine that has an empty source, in the folder `live`.
@@ -83,6 +83,50 @@ pub fn expect_exact_copy(folder: Str = "copy") {
   position = stated.cut(',').0.to_int() else panic("a position is a number")
   expect exported.stdout == output_of("dump live --at {position}")
   expect exported.stdout == replayed(output_of("log live"), position)
+}
+
+// Expects an export of a range to be refused for just the parts of it that `status` says are still
+// to copy. If there are none, it has to equal that part of the source at the copy's position.
+pub fn expect_exact_range_or_refusal(first: Int, last: Int) {
+  state = Text(output_of("status copy").lines()[0])
+  parts = state.words().filter_map(word => {
+    (start, end) = word.trim_suffix(",").cut_text("..")
+    low = max(first, try start.to_int())
+    high = if end == "end" { last } else { min(last, try end?.to_int()) }
+    if low <= high { Text("{low}..{high}") } else { none }
+  })
+
+  exported = run_command("export copy --keys {first}..{last}")
+  if not parts.is_empty() {
+    expect exported == refused_for(parts.join(", "))
+    return
+  }
+
+  position = position_in(state)
+  rows = replayed(output_of("log live"), position)
+    .lines()
+    .filter(line => line.cut(',').0.to_int() is some(key) and first <= key <= last)
+    .map(line => "{line}\n")
+  expect exported == export_of(position, rows)
+}
+
+pub fn export_of(position: Int, rows: [Text]) -> CommandResult {
+  CommandResult {
+    stdout: "key,name,location,status\n" + rows.join(""),
+    stderr: "ready at position {position}, with {rows.size.with_noun("row", "rows")}\n",
+  }
+}
+
+pub fn refused_for(ranges: Str) -> CommandResult {
+  CommandResult {
+    exit_code: 1,
+    stderr: "weave: the copy isn't ready, with keys {ranges} to copy\n",
+  }
+}
+
+pub fn position_in(text: Str) -> Int {
+  rest = text.cut_text("at position ").1 else panic("it states a position")
+  rest.cut(',').0.trim().to_int() else panic("a position is a number")
 }
 
 // The rows after that many entries of a printed log. `export` and `dump` share their replay and

@@ -1,8 +1,9 @@
 // `export --keys`, through the whole program.
 import io
-import server/scenarios { CommandResult, remove_file, run_command }
+import server/scenarios { CommandResult, remove_file, run_command, start_command, wait }
 import ./helpers {
-  damage, output_of, path_of_segment, with_four_segments, with_six_rows, with_source,
+  damage, export_of, output_of, path_of_segment, refused_for, with_four_segments, with_six_rows,
+  with_source,
 }
 
 with scenarios
@@ -13,17 +14,7 @@ fn export_keys(range: Str) -> CommandResult { run_command("export copy --keys {r
 
 // An export of those of `with_six_rows`'s rows.
 fn pumps_at(position: Int, keys: [Int]) -> CommandResult {
-  CommandResult {
-    stdout: header + keys.map(key => "{key},pump,ICU,ready\n").join(""),
-    stderr: "ready at position {position}, with {keys.size.with_noun("row", "rows")}\n",
-  }
-}
-
-fn refused_for(ranges: Str) -> CommandResult {
-  CommandResult {
-    exit_code: 1,
-    stderr: "weave: the copy isn't ready, with keys {ranges} to copy\n",
-  }
+  export_of(position, keys.map(key => "{key},pump,ICU,ready\n"))
 }
 
 test "a block is refused until it has been copied, and is then printed alone" {
@@ -98,5 +89,21 @@ test "after a loss, only later chunks are exported, so the row that it deleted i
     if each(true, false) { remove_file(path_of_segment(2)) } else { damage(path_of_segment(2)) }
     expect export_keys("10..40") == refused_for("10..29")
     expect export_keys("30..end") == pumps_at(13, [30, 40, 50, 60])
+  })
+}
+
+test "one block is exported while another is being recopied, and it follows the log meanwhile" {
+  with_six_rows(() => {
+    _ = output_of("capture live copy")
+    recopy = start_command("recopy live copy 40..50 --max-chunk 1 --row-time 1m")
+    wait(1s)
+    for change in ["delete live 20", "put live 25 pump ICU ready"] { _ = output_of(change) }
+    expect export_keys("0..39") == pumps_at(8, [10, 20, 30])
+    expect export_keys("0..49") == refused_for("40..49")
+
+    wait(1m)
+    expect export_keys("0..49") == pumps_at(12, [10, 25, 30, 40])
+    expect export_keys("0..end") == refused_for("50..50")
+    expect recopy.exit_code() is none and recopy.wait_for_exit(2m) == 0
   })
 }

@@ -12,6 +12,13 @@ awk 'BEGIN {
 "$PROGRAM" capture live copy > /dev/null
 "$PROGRAM" export copy | cmp - rows.csv
 
+# All of the other rows are exported while the first is suspect.
+"$PROGRAM" recopy live copy 0 --chunks 0
+sed 2d rows.csv > expected
+"$PROGRAM" export copy --keys 1..end 2> stated | cmp - expected
+grep -qx 'ready at position [0-9]*, with 999,999 rows' stated
+"$PROGRAM" capture live copy
+
 before=$(ls copy/segments | wc -l)
 "$PROGRAM" churn live --commits 50 --batch 10000 --keys 1000000
 "$PROGRAM" capture live copy

@@ -37,10 +37,12 @@ slowly="--max-chunk 32 --row-time 500us"
 for delay in 0.01 0.03 0.06 0.1 0.2; do
   "$PROGRAM" recopy live copy 20..180 $slowly --follow 10ms >> chunks &
   sleep $delay
+  "$PROGRAM" export copy --keys 181..end > exported.high.$delay 2> stated.high.$delay
   kill -9 $!
   code=0
   wait $! 2> /dev/null || code=$?
   [ $code = 137 ]
+  "$PROGRAM" export copy --keys 0..19 > exported.low.$delay 2> stated.low.$delay
 
   "$PROGRAM" capture live copy $slowly >> chunks
   "$PROGRAM" export copy > exported.$delay 2> stated.$delay
@@ -53,10 +55,16 @@ wait $bo
 "$PROGRAM" export copy > exported.last 2> stated.last
 
 sort -n receipts.* > told
-for exported in exported.*; do
+for exported in exported.*[0-9] exported.last; do
   position=$(sed 's/^ready at position \([0-9]*\),.*/\1/' "stated.${exported#exported.}")
-  awk -v position="$position" '
-    $1 <= position + 0 { rows[$2] = $3 }
+  case $exported in
+    *.low.*) first=0 last=19 ;;
+    *.high.*) first=181 last=210 ;;
+    *) first=0 last=210 ;;
+  esac
+
+  awk -v position="$position" -v first=$first -v last=$last '
+    $1 <= position + 0 && first + 0 <= $2 && $2 <= last + 0 { rows[$2] = $3 }
     END { for (key in rows) if (rows[key] != "") print rows[key] }
   ' told | sort -n > expected
   [ -s expected ]
