@@ -83,3 +83,73 @@ I saw each of these. README.md or NOTES.md already gives the first six.
   to get at the rows in its sound log.
 
 I didn't try the gap that README.md gives for a power cut after a recovery on a full disk.
+
+## 2027-01-08, a second review, of 385c7a7
+This looked where the first one didn't, and found one more bug. The code is the same, so bugs 1 and 2
+are still open.
+
+These found nothing:
+- 10,440 runs of the built program in which one system call on a file failed, once or from then on, across
+  writes, recoveries, captures, recopies, compactions and reports. None lost a row or gave a wrong one,
+  and the next run always carried on and left no stray file.
+- 19,798 puts by five real writers, while old heads were put back and 4,300 other runs were ended by
+  SIGHUP, SIGINT, SIGTERM or SIGKILL. Each put was at its receipt's position, after 900 recoveries.
+- A commit and a compacted segment of 2.2 GB each, and a million keys that are all multiples of 2^20,
+  2^32 or 2^43.
+- A writer beside 12 captures, which waited 0.2 s at most, and a follower's memory and open files over
+  80,000 commits.
+- Closed standard streams, odd names for folders, extreme times and chunk sizes, and keys as a
+  spreadsheet might write them.
+- Ctrl-Z and Ctrl-S at a terminal, and Ctrl-Z with the capture piped into `less`, `more` or `tee`.
+
+### Bug 3: when the terminal suspends a capture in the background, the source takes no writes
+Type this in an interactive bash, with the terminal's usual settings.
+```sh
+weave init live
+(echo key,name,location,status; seq -f '%.0f,Pump,ICU,ready' 100000) | weave load live -
+cat > job.sh << 'END'
+weave capture live copy --max-chunk 64 > out &
+sleep 1; read -p "Print the report? "; wait
+END
+bash job.sh               # press Ctrl-Z at once, and have `bg` follow within that second
+bg                        # at its question, the job is "Stopped (tty input)"
+weave put live 1 a b c
+```
+Or, from the same source, with no hurry and no options:
+```sh
+stty tostop
+weave capture live copy2 | tee out &    # "Stopped (tty output)"
+weave put live 1 a b c
+```
+**The right answer** is `committed at position …` at once. Rule 7 says that the source takes writes all
+the while it's being copied, even if the capture is suspended. README.md excepts only `kill -STOP`, as
+no program can put that off, and nobody sent that here.
+
+**The program** left the `put` waiting in 10 of 20 tries of the first, and 19 of 20 of the second, or
+9 of 10 with just 1,000 rows. I let one of each wait for 60 s. It said `waiting for the lock on live/log`,
+and never committed. Writes went through again once the job was resumed.
+
+It takes another process in the capture's job that uses the terminal. A capture that's suspended for
+its own output held up nothing, in 10 tries.
+
+### More for the owner to decide
+I saw each of these. README.md already gives the first two.
+- The gap that the first review left is real, on the simulated machine. A `load`'s sync fails, and so
+  does the cut after it. A `put` recovers it with no room to copy the log, room is made, and another
+  `put` follows. Both say "committed", with no word of a risk. After a power cut the log is damaged, so
+  the source gives no rows and takes no writes. With room for the copy, nothing is lost.
+- Killing a capture during a marker can pause the source, as the next write then copies the whole log
+  while other writers wait. With a 2.2 GB log, that `put` took 2.8 s in place of 0.3 s.
+- Damage to the last commit hides all of the earlier ones. With one byte cut from the log's end, even
+  `dump --at 1` is refused.
+- Neither page says how to back up a source that's in use. Beside 100 commits a second, 12 of 100
+  backups by `tar` on a real disk had a log that `dump` called damaged. `tar` exited with 1 for those,
+  but also for 19 good ones. Beside a compacting follower, 18 of 150 copies by `cp -a` weren't ready.
+- A capture chases new keys for as long as they're added faster than it reads. With `--row-time 2ms`,
+  1,000 rows weren't ready after 60 s, beside a writer that added about 900 rising keys a second. No
+  chunk had a collision. Without `--row-time` it finished at once.
+- A copy doesn't keep permissions. A source with mode 600 gives segments with mode 644 under the usual
+  umask, and `compact` replaces segments that were set to 600 with one that's 644.
+- A `load` whose input is cut short in a row's last cell succeeds, so `in use` is committed as `in u`.
+- `weave put live 1 Freezer -h ok` prints the help, commits nothing and exits with 0. A script has to
+  put `--` before the text.
