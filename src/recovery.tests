@@ -234,7 +234,7 @@ test "commits are recovered even if there's no room for a second copy of the log
   with_source(() => {
     _ = output_of("churn live --commits 1 --batch 2000")
     put_beyond_head([1])
-    main_host().edit_disk((edit disk) => { disk.free_bytes = 20_000 })
+    set_free_bytes(20_000)
     expect bytes_of("live/log").size > 20_000
     expect run_command("delete live 1")
       == CommandResult { stdout: "committed at position 2002\n", stderr: recovery_notice(1) }
@@ -246,5 +246,40 @@ test "a write that recovers commits and another command act as if one ran after 
   with_source(() => {
     put_beyond_head([1, 2])
     check_concurrent("put live 3 a b c", each("delete live 1", "log live"), reads: ["log live"])
+  })
+}
+
+fn set_free_bytes(count: Int) {
+  main_host().edit_disk((edit disk) => { disk.free_bytes = count })
+}
+
+fn make_room() { set_free_bytes(1_000_000_000) }
+
+// Leaves a commit of that many rows beyond the head, which reads back but isn't on the disk. Their
+// keys start at 10,000.
+fn load_unsynced(count: Int) {
+  write_file("rows", rows_of(List.filled_by(count, row => 10_000 + row)))
+  size = bytes_of("live/log").size
+  main_host().edit_disk((edit disk) => { disk.failing_changes = [1, 0] })
+  _ = refusal_of("load live rows")
+  expect bytes_of("live/log").size > size
+}
+
+test "a write with no room to save an unsynced commit is refused until there is" {
+  with_source(() => {
+    _ = output_of("churn live --commits 1 --batch 2000")
+    load_unsynced(2000)
+    log = bytes_of("live/log")
+    set_free_bytes(20_000)
+    refusal = run_command("put live 1 a b c")
+    has_log_changed = bytes_of("live/log") != log
+
+    make_room()
+    put = run_command("put live 2 a b c")
+    power_loss()
+    expect output_of("log live").ends_with("4000,put,11999,a,b,c\n4001,put,2,a,b,c\n")
+    expect (refusal.exit_code, refusal.stdout, has_log_changed) == (1, "", false)
+    expect put
+      == CommandResult { stdout: "committed at position 4001\n", stderr: recovery_notice(1) }
   })
 }
