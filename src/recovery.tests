@@ -283,3 +283,87 @@ test "a write with no room to save an unsynced commit is refused until there is"
       == CommandResult { stdout: "committed at position 4001\n", stderr: recovery_notice(1) }
   })
 }
+
+// The log has 40,000 bytes before its head. Beyond that are two acknowledged commits, and then an
+// unsynced one of about 7,000 bytes, which is more than a block of the disk.
+fn with_commits_to_recover(scene: fn()) {
+  with_source(() => {
+    _ = output_of("put live 0 {"x".repeat(40_000)} b c")
+    _ = output_of("delete live 0")
+    old_head = bytes_of("live/head")
+    for key in [1, 2] { _ = output_of("put live {key} a b c") }
+    load_unsynced(400)
+    write_file("live/head", old_head)
+    scene()
+  })
+}
+
+// Makes one more write, and cuts the power. All that was acknowledged has to be there, and the
+// other writes whole or not at all. `earlier` is from a put of key 3.
+fn expect_all_acknowledged_kept(earlier: CommandResult) {
+  expect run_command("put live 4 a b c").exit_code == 0
+  power_loss()
+  rows = output_of("dump live")
+  keys: List<Int> = if earlier.exit_code == 0 or rows.contains("\n3,") {
+    [1, 2, 3, 4]
+  } else {
+    [1, 2, 4]
+  }
+
+  loaded = if rows.contains("\n10000,") { 400 } else { 0 }
+  expect rows == rows_of(keys + List.filled_by(loaded, row => 10_000 + row))
+}
+
+type Room = Int where 0 <= it <= 60_000
+
+test "however little room there is, a write is safe or is refused, and ample room is enough" (
+  room: Room,
+) {
+  with_commits_to_recover(() => {
+    log = bytes_of("live/log")
+    set_free_bytes(room)
+    put = run_command("put live 3 a b c")
+    expect put.exit_code == 0 or (put.exit_code == 1 and room < 8000)
+    expect bytes_of("live/log").starts_with(log) and read_file_bytes("live/log.new") is none
+
+    make_room()
+    expect_all_acknowledged_kept(put)
+    expect output_of("dump live").contains("\n10000,")
+  })
+}
+
+test "whatever fails in a recovery on a nearly full disk, the next one needs no more room" {
+  with_commits_to_recover(() => {
+    set_free_bytes(10_000)
+    expect_all_acknowledged_kept(simulate(() => run_command("put live 3 a b c")))
+  })
+}
+
+test "nor does it if any two changes to the disk fail in a row, and then perhaps the power" {
+  with_commits_to_recover(() => {
+    set_free_bytes(10_000)
+    earlier = each(0..=40)
+    main_host().edit_disk((edit disk) => { disk.failing_changes = [earlier, 0] })
+    put = run_command("put live 3 a b c")
+    main_host().edit_disk((edit disk) => { disk.failing_changes = [] })
+    if earlier == 40 { expect put.exit_code == 0 }  // So no change was left out.
+    if each(false, true) { power_loss() }
+    expect_all_acknowledged_kept(put)
+  })
+}
+
+test "a recovery loses nothing if the system forgets the unsynced commit partway through" {
+  with_commits_to_recover(() => {
+    if each(false, true) { set_free_bytes(10_000) }
+    operation = each(1..=150)
+    (put, forgotten) = sim.pause_at_file_operation(
+      operation,
+      1s,
+      () => run_command("put live 3 a b c"),
+      _ => main_host().edit_disk((edit disk) => disk.drop_cache()),
+    )
+
+    if operation == 150 { expect forgotten is none }  // So no operation was left out.
+    expect_all_acknowledged_kept(put)
+  })
+}
