@@ -12,7 +12,8 @@
    Nor is one that's from another copy, or that neither follows on from those before it nor replaces them.
 7. The source takes writes all the while it's being copied, even if someone presses Ctrl-Z on the
    capture, or on any other command that writes to it.
-8. No command cuts off a whole, sound commit that follows on from the head.
+8. No command cuts off a whole, sound commit that follows on from the head. One that a recovery is
+   writing afresh is still the source's, and is safely on disk in `log.tail` until it's back in `log`.
 9. Compaction never changes a copy's rows, position or readiness, as any reader sees them, even if
    it's interrupted. It never makes a reader wait, fail or report a loss, and never writes to the source.
 10. A segment is removed only once a sound one that replaces it is safely on disk.
@@ -28,6 +29,8 @@
 - A load is one commit, so one bad row loads nothing. If a key is repeated, its last row wins.
 - A write that reports a disk error may still have been committed, or may be recovered later. Repeating
   it gives the same rows, though the log may then have it twice.
+- A write that's refused for want of room to recover earlier commits adds nothing to the log.
+- A write fails, and can be repeated, if the system forgets an unsynced commit while it's recovering it.
 - The "recovered" line counts commits, including markers and empty loads. It's only printed once the
   commit that goes after them has succeeded.
 - Between the return of an old `head` and the next write or marker, a capture or a follower that has

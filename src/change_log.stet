@@ -5,6 +5,9 @@
 // end. Replacing `head` is what commits a batch. So readers need no lock, and a bad frame before
 // the head is damage. Sound frames beyond it are left by a write that failed, or by putting back an
 // old head. The files can't tell which, so the next write keeps them.
+//
+// While it does that, there may be two more files. `log.new` is unfinished, and means nothing.
+// `log.tail` is an 8-byte offset, and then a spare copy of the log's frames from there on.
 import bytes
 import crc
 import error
@@ -89,20 +92,32 @@ pub fn ChangeLog.check_continues(self, cursor: Cursor) {
 
 // Commits the entries after any sound frames beyond the head, and returns the cursor after them.
 pub fn ChangeLog.append(self, take entries: List<Entry>) -> Cursor {
-  // The head only moves once the frame is durable.
+  // The head only moves once the frame is durable, in the log or in a copy that has replaced it.
   claim before io.save(_, _, durable) {
     durable
-      and io.Appender.add returned _
-      and after io.Appender.add returned _ { io.Appender.sync returned _ }
+      and (ChangeLog.replace_with_copy returned some(_)
+        or (io.Appender.add returned _
+          and after io.Appender.add returned _ { io.Appender.sync returned _ }))
   }
 
-  // Nothing before the head is cut off, and the cut is made where no sound frame follows on.
+  // Nor does it move past frames that were found beyond it, until they've been written afresh.
+  claim before io.save(_, _, _) {
+    last ChangeLog.find_end returned (_, kept)
+      and (kept == 0
+        or ChangeLog.replace_with_copy returned some(_)
+        or ChangeLog.write_in_place returned _)
+  }
+
+  // Nothing before the head is cut off. The cut is made where no sound frame follows on, unless the
+  // frames have just been saved in the tail.
   claim before io.Appender.cut_to(appender, size) {
     last ChangeLog.head returned head
       and size >= head.offset
-      and last read_frame(_, at, limit) returned none
-      and (at.offset, limit) == (size, appender.size)
-      and is_reached_from(head, at)
+      and ((last read_frame(_, at, limit) returned none
+          and (at.offset, limit) == (size, appender.size)
+          and is_reached_from(head, at))
+        or (last ChangeLog.save_tail(_, _, from, to) returned _
+          and (from.offset, to.offset) == (size, appender.size)))
   }
 
   claim before ChangeLog.head(_) { ChangeLog.take_turn returned _ }
@@ -126,15 +141,21 @@ pub fn ChangeLog.append(self, take entries: List<Entry>) -> Cursor {
   (committed, recovered) = @in_turn((edit appender) => {
     head = @head()
     if not ends_a_frame(appender.file, head) { fail damaged("{@folder}/log") }
-    (start, kept) = pass_sound_frames(appender.file, head, appender.size)
+    (start, kept) = @find_end(edit appender, head)
     checksum = crc.crc64(start.checksum, frame)
     frame.put_le64(checksum)
-    appender.cut_to(start.offset)
-    appender.add(frame)
-    appender.sync()
-    _locked_copy = if kept > 0 { @replace_with_copy(appender.file) } else { none }
 
-    end = Cursor { position: start.position + count, offset: appender.size, checksum }
+    // A frame beyond the head may be one whose sync failed. It still reads back, but no later sync
+    // saves it, even if it's written over. So it has to go into space that's new.
+    new_log = if kept > 0 { @replace_with_copy(appender.file, head, start, frame) } else { none }
+    if kept > 0 and new_log is none { @write_in_place(edit appender, head, start) }
+    if io.exists("{@folder}/log.tail") { io.remove("{@folder}/log.tail") }
+    if new_log is none {
+      appender.add(frame)
+      appender.sync()
+    }
+
+    end = Cursor { position: start.position + count, offset: start.offset + frame.size, checksum }
     io.save("{@folder}/head", seal.close(bytes.encode(end)))
     (end, kept)
   })
@@ -148,27 +169,116 @@ pub fn ChangeLog.append(self, take entries: List<Entry>) -> Cursor {
   committed
 }
 
-// A frame beyond the head may be one whose sync failed. It still reads back, but no later sync of
-// that file saves it, so the log moves to a new one. Other writers wait until the result is
-// dropped. Returns none if there's no room, since that mustn't stop the source from taking writes.
-fn ChangeLog.replace_with_copy(self, log: io.File) -> io.File? {
-  path: Path = "{@folder}/log.new"
-  file = locked_copy(log, path, "{@folder}/log") catch e {
-    io.remove(path)
-    if e.reason is :full { return none }
+// Makes the log end with the last sound frame that follows on from the head, including any that an
+// interrupted write has left only in the tail. Returns that end, and the number of those frames.
+fn ChangeLog.find_end(self, edit appender: io.Appender, head: Cursor) -> (Cursor, Int) {
+  io.remove("{@folder}/log.new", durable: false)  // One that was left behind may fill the disk.
+  found = cut_unsound_end(edit appender, head)
+  tail = @open_tail() else return found
+  tail.add_rest_to(edit appender)
+  cut_unsound_end(edit appender, head)
+}
+
+fn cut_unsound_end(edit appender: io.Appender, head: Cursor) -> (Cursor, Int) {
+  (end, count) = pass_sound_frames(appender.file, head, appender.size)
+  appender.cut_to(end.offset)
+  (end, count)
+}
+
+// Moves the log to a new file, with one more frame. Other writers wait until the result is dropped.
+// Returns none if there's no room for that.
+fn ChangeLog.replace_with_copy(
+  self,
+  log: io.File,
+  head: Cursor,
+  end: Cursor,
+  frame: [u8],
+) -> io.File? {
+  claim if succeeds and result is not none { ChangeLog.save_as returned _ }
+
+  @save_as("{@folder}/log", file => {
+    log.read_with(piece => file.add(piece))
+    check_still_sound(log, head, end)
+    file.add(frame)
+  }) catch io.Error { reason: :full, .. } {
+    return none
+  }
+}
+
+// Writes the frames beyond the head again, where they are. It only needs room for one copy of them.
+fn ChangeLog.write_in_place(self, edit appender: io.Appender, head: Cursor, end: Cursor) {
+  claim if succeeds {
+    after Tail.add_rest_to returned _ { io.Appender.sync returned _ }
+  }
+
+  tail = @save_tail(appender.file, head, end)
+  appender.cut_to(head.offset)
+  tail.add_rest_to(edit appender)
+  appender.sync()
+}
+
+// The file `log.tail`, whose frames belong at `offset` in the log.
+type Tail { file: io.File, offset: Size }
+
+fn ChangeLog.open_tail(self) -> Tail? {
+  file = io.open("{@folder}/log.tail") catch io.Error { reason: :missing, .. } { return none }
+  header = try file.read_exact(0, 8)
+  Tail { offset: try Size.of(try header.le64(0)), file }
+}
+
+// Adds what it has beyond the log's end.
+fn Tail.add_rest_to(self, edit appender: io.Appender) {
+  present = Size.of(appender.size - @offset) else return
+  @file.read_with(at: 8 + present, piece => appender.add(piece))
+}
+
+fn ChangeLog.save_tail(self, log: io.File, head: Cursor, end: Cursor) -> Tail {
+  // There may be no room for a second one, beside one that an interrupted write has left.
+  if take @open_tail() is some(tail)
+      and tail.offset == head.offset
+      and checksum_from(tail.file, 8) == checksum_from(log, head.offset) {
+    io.sync(@folder)
+    return tail
+  }
+
+  _ = @save_as("{@folder}/log.tail", file => {
+    file.add(u64(head.offset).le_bytes())
+    log.read_with(at: head.offset, piece => file.add(piece))
+    check_still_sound(log, head, end)
+  })
+
+  Tail { file: io.open("{@folder}/log.tail"), offset: head.offset }
+}
+
+fn checksum_from(file: io.File, offset: Size) -> u64 {
+  var checksum: u64 = 0
+  file.read_with(at: offset, piece => { checksum = crc.crc64(checksum, piece) })
+  checksum
+}
+
+// The system may forget an unsynced frame at any time, so a copy only counts if they outlasted it.
+fn check_still_sound(log: io.File, head: Cursor, end: Cursor) {
+  if pass_sound_frames(log, head, end.offset).0 != end { fail log.error(:changed) }
+}
+
+// Saves a whole file with the log's permissions, and returns it locked.
+fn ChangeLog.save_as(self, path: Path, fill: fn(io.File) fails io.Error) -> io.File {
+  claim before io.rename(_, _, durable) { durable and io.File.sync returned _ }
+  claim if succeeds { io.rename returned _ }
+
+  unfinished: Path = "{@folder}/log.new"
+  file = {
+    created = io.create_new(unfinished, "{@folder}/log")
+    created.lock()
+    fill(created)
+    created.sync()
+    created
+  } catch e {
+    io.remove(unfinished)
     fail e
   }
 
-  io.rename(path, "{@folder}/log")
-  file
-}
-
-fn locked_copy(original: io.File, path: Path, replacing: Path) -> io.File {
-  io.remove(path, durable: false)  // A run that was killed may have left one.
-  file = io.create_new(path, replacing)
-  file.lock()
-  original.read_with(piece => file.add(piece))
-  file.sync()
+  io.rename(unfinished, path)
   file
 }
 
