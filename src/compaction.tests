@@ -395,6 +395,43 @@ test "a replaced segment doesn't count even if it's further on in the log" {
   })
 }
 
+fn run_all(commands: [Str]) {
+  for command in commands { _ = output_of(command) }
+}
+
+// Takes the source and its copy back to a backup, and leaves the copy that's given up in `backup`.
+fn restore_after(mistakes: [Str]) {
+  mirror("live", "old_live")
+  mirror("copy", "old_copy")
+  run_all(mistakes)
+  mirror("copy", "backup")
+  mirror("old_live", "live")
+  mirror("old_copy", "copy")
+}
+
+test "a compacted segment from history that a restore took back is out of order" {
+  with_source(() => {
+    run_all(["put live 1 Pump ICU ready", "capture live copy"])
+    restore_after(["put live 1 Mistake ICU ready", "capture live copy --compact-at 2"])
+    run_all(["delete live 1", "capture live copy"])
+    put_back(3)
+
+    expect output_of("status copy") == """
+      not ready at position 4, with keys 0..end to copy
+      segment 3 is out of order, so only later chunks count
+
+      """
+    for command in ["export copy", "compact copy"] {
+      expect refusal_of(command) == "weave: the copy isn't ready\n"
+    }
+
+    expect segment_numbers() == [1, 2, 3]
+    _ = output_of("capture live copy")
+    expect run_command("export copy").stdout == "key,name,location,status\n"
+    expect_exact_copy()
+  })
+}
+
 fn lose_id_file() {
   if each(true, false) { remove_file("copy/copy.id") } else { damage("copy/copy.id", 3) }
 }
