@@ -395,12 +395,12 @@ test "a replaced segment doesn't count even if it's further on in the log" {
   })
 }
 
-fn run_all(commands: [Str]) {
+fn run_all(commands: [Text]) {
   for command in commands { _ = output_of(command) }
 }
 
 // Takes the source and its copy back to a backup, and leaves the copy that's given up in `backup`.
-fn restore_after(mistakes: [Str]) {
+fn restore_after(mistakes: [Text]) {
   mirror("live", "old_live")
   mirror("copy", "old_copy")
   run_all(mistakes)
@@ -428,6 +428,61 @@ test "a compacted segment from history that a restore took back is out of order"
     expect segment_numbers() == [1, 2, 3]
     _ = output_of("capture live copy")
     expect run_command("export copy").stdout == "key,name,location,status\n"
+    expect_exact_copy()
+  })
+}
+
+// Two histories part after segment 1. Each seals a segment 2, and one of them compacts that into
+// segment 3 and may carry on. Either may be the one that's taken back, and either may be longer.
+test "whichever history the source has kept, a copy that mixes two is refused until it's made good" {
+  with_six_rows(() => {
+    _ = output_of("capture live copy")
+    plain: List<Text> = ["churn live --commits 1 --batch {each(1, 2, 9)}", "capture live copy"]
+    compacting: List<Text> = ["churn live --commits 2 --seed 2", "capture live copy --compact-at 2"]
+    later: List<Text> = ["delete live 10", "capture live copy", "recopy live copy 0..end"]
+    compacted = compacting + later[..each(0, 2, 3)]
+    (lost, kept) = if each(true, false) { (compacted, plain) } else { (plain, compacted) }
+
+    restore_after(lost)
+    run_all(kept)
+    for number in 2..=6 {
+      if io.exists("backup/segments/{number.zero_pad(8)}.seg") { put_back(number) }
+    }
+
+    if each(false, true) { remove_file("copy/copy.id") }
+    numbers = segment_numbers()
+    expect output_of("status copy").contains("segment 3 is out of order")
+    for command in ["export copy", "export copy --keys 20", "compact copy"] {
+      expect refusal_of(command).starts_with("weave: the copy isn't ready")
+    }
+
+    _ = output_of("init other")
+    expect refusal_of("capture other copy").contains("doesn't continue this copy")
+    expect segment_numbers() == numbers
+
+    printed = output_of(each("capture live copy", "recopy live copy 20"))
+    expect printed.ends_with("\n" + output_of("status copy"))
+    for _ in 0..2 {
+      expect_exact_copy()
+      expect run_command("export copy").stdout == output_of("dump live")
+      _ = output_of("compact copy")
+    }
+  })
+}
+
+test "a compacted segment goes by the one just before it, even if that isn't believed" {
+  with_four_segments(() => {
+    mirror("copy", "backup")
+    mirror("copy", "ahead")
+    run_all(["recopy live ahead 0..end", "compact copy"])
+    write_file(path_of_segment(3), io.read("ahead/segments/00000006.seg"))
+
+    // Both of these end before segment 3 does, but only one ends where segment 5 does.
+    number = each(4, 2)
+    write_file(path_of_segment(4), io.read("backup/segments/0000000{number}.seg"))
+    status = output_of("status copy")
+    expect if number == 4 { status == ready } else { status.contains("segment 5 is out of order") }
+    _ = output_of("capture live copy")
     expect_exact_copy()
   })
 }
