@@ -57,14 +57,19 @@
   compact them. So it can say "ready" of a copy that has decayed, though `status` and `export` don't.
 - A damaged or stray segment stays where it is, and is still reported after the copy has been made good,
   until the copy is compacted.
-- A compacted segment replaces every segment with a lower number, whatever that holds. Under any number
-  but its own, it's out of order.
+- A compacted segment replaces every segment with a lower number, whatever that holds. But it's out of
+  order under any number but its own, or if the segment just before it is sound, has the same id, and
+  ends elsewhere in the source's history. That one needn't be believed itself.
+- The segments that followed such a disputed one are out of order too, up to the next compacted one.
+- A capture or a recopy makes that copy good if the source has the history of either. If it has only
+  the compacted one's, the copy starts again from position 0, and `verify` refuses it until then.
 - `compact` and `--compact-at` count segments' files, including damaged, stray and replaced ones, and
   not missing ones. A folder is never counted or removed, whatever it's called.
   The count is printed with commas, as rows are: `compacted 4,893 segments`.
 - If a compacted segment is lost, the numbers that it replaced are reported as missing too. If it was
   the only one and is removed, the copy starts again at segment 1, with no warning. Putting it back then
-  replaces those new segments that have lower numbers, and can take the copy back to its position.
+  replaces those new segments that have lower numbers, and can take the copy back to its position,
+  unless the one just before it is there to dispute it.
 - A compaction never writes a new id for a copy whose copy.id is missing or damaged. If such a copy loses
   every segment that had its id, its repair picks a new one. Putting back a segment from before that
   repair, even a replaced one, then leaves the copy not ready until the next capture.

@@ -4,7 +4,7 @@ import io
 import tasks
 import ./change_log { ChangeLog, reads_back_as }
 import ./chunks
-import ./entries { Entry, Span }
+import ./entries { Cursor, Entry, Span }
 import ./keys { AssetKey, KeyRange }
 import ./live_table { LiveTable }
 import ./pacing { Bounds, ChunkSize }
@@ -77,6 +77,7 @@ pub fn Engine.capture(edit self, suspect: KeyRange?) -> io.Lock? {
   spec before = self
   turn = @files.take_turn()
   @table.forget_if_restored(@log)
+  @settle_dispute()
   if suspect is some(range) { @seal_suspect(range) }
 
   var count = 0
@@ -85,6 +86,7 @@ pub fn Engine.capture(edit self, suspect: KeyRange?) -> io.Lock? {
       if reads_back_as(log) and before.reads_from(log) { @reads_from(log) }
     }
 
+    @settle_dispute()
     @log.check_continues(@files.replica.cursor)
     @follow_log()
     while @files.replica.pending.ranges.first() is some(wanted) and count != @options.chunks {
@@ -108,6 +110,16 @@ pub fn Engine.capture(edit self, suspect: KeyRange?) -> io.Lock? {
 fn Engine.is_compaction_due(self) -> Bool {
   least = @options.compact_at else return false
   @files.replica.is_ready() and @files.numbers_on_disk().size >= least
+}
+
+// If the source sides with a disputed compacted segment, the copy's position is in history that's
+// gone. So it starts again, by way of a segment at the very start of the log.
+fn Engine.settle_dispute(edit self) {
+  disputed_end = @files.disputed_end else return
+  if @log.has(disputed_end) and not @log.has(@files.replica.cursor) {
+    span = Span { from: Cursor {}, to: Cursor {}, entries: [] }
+    @files.append(Segment { span, news: :nothing })
+  }
 }
 
 fn Engine.seal_suspect(edit self, range: KeyRange) {

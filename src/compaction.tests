@@ -390,8 +390,15 @@ test "a replaced segment doesn't count even if it's further on in the log" {
     mirror("copy", "ahead")
     _ = output_of("recopy live ahead 0..end")
     _ = output_of("compact copy")
-    write_file(path_of_segment(4), io.read("ahead/segments/00000006.seg"))
+    write_file(path_of_segment(3), io.read("ahead/segments/00000006.seg"))
     expect output_of("status copy") == ready
+
+    // Just before the compacted one, it's a sign that the two have different histories.
+    write_file(path_of_segment(4), segment_bytes(3))
+    expect output_of("status copy")
+      .ends_with("segment 5 is out of order, so only later chunks count\n")
+    _ = output_of("capture live copy")
+    expect_exact_copy()
   })
 }
 

@@ -23,10 +23,14 @@ pub type SegmentFiles {
   unreadable: Set<Size> = Set(),     // The numbers of the files that couldn't be read.
   last_replaced: Size = 0,           // The number before the latest compacted segment's.
   read_error: io.Error? = none,      // From the first segment since then that couldn't be read.
+  last_ending: Ending? = none,       // Of the latest file, if it's sound, even if it was set aside.
   pub readonly last_number: Size = 0,
   pub readonly replica: Replica = Replica.new(),
   pub readonly chunk_size: ChunkSize? = none,  // What the latest chunk chose for the next.
   pub readonly losses: List<Loss> = [],
+  // Where a compacted segment ended that's at odds with the one before it, until one is believed
+  // again. Only the source can tell which of the two has its history.
+  pub readonly disputed_end: Cursor? = none,
   pub readonly believed: ProofOnly<List<Segment>> = proof_only([]),
 }
   // If the copy has a saved id, no segment counts without it.
@@ -44,6 +48,12 @@ pub type SegmentFiles {
     if every segment in @believed { segment.is_true_to(log) } { @replica.agrees_with(log) }
   }
   claim if @believed.last() is some(segment) { @replica.cursor == segment.span.to }
+
+data Ending { copy_id: Int?, cursor: Cursor }
+
+fn ending_of(segment: Segment) -> Ending {
+  Ending { copy_id: segment.copy_id, cursor: segment.span.to }
+}
 
 // What "ready" has to mean. A chunk that counts covers every key in the range, and if the segments
 // that count are true of a log, those rows are exactly that source's at the replica's position.
@@ -141,7 +151,7 @@ fn SegmentFiles.check_still_locked(self) {
 
 // Call this during a turn.
 pub fn SegmentFiles.append(edit self, take segment: Segment) {
-  require @replica.can_follow(segment.span)
+  require @can_follow(segment.span)
 
   claim before SegmentFiles.seal_next(_, next) { identical(next, segment) }
   claim if succeeds {
@@ -314,6 +324,8 @@ fn SegmentFiles.absorb(edit self, segment: Segment) {
   }
 
   @last_number += 1
+  @last_ending = ending_of(segment)
+  @disputed_end = none
   @copy_id = segment.copy_id
   @replica.apply(segment)
   @believed = proof_only(@believed + [segment])
@@ -374,18 +386,37 @@ fn SegmentFiles.take_in(edit self, unsealed: Segment?) {
     }
   }
 
-  // And with a saved id, nothing that came before can keep it from being believed.
+  // Two histories are never joined: it's set aside if the segment just before it is a sound one of
+  // the same copy, and ends anywhere else.
+  claim if unsealed is some(segment) and segment.news is :compacted(..) {
+    if old @last_ending is some(before)
+        and before.copy_id == segment.copy_id
+        and before.cursor != segment.span.to {
+      @believed.size == 0 and every key: AssetKey { @replica.pending.has(key) }
+    }
+  }
+
+  claim @last_ending
+    == if unsealed is some(segment) {
+      some(Ending { copy_id: segment.copy_id, cursor: segment.span.to })
+    } else {
+      none
+    }
+
+  // With a saved id, nothing else that came before can keep it from being believed.
   claim if unsealed is some(segment) and segment.news is :compacted(_, replaced) {
     if @saved_id is not none
         and segment.copy_id == @saved_id
-        and replaced.last_number == old @last_number {
+        and replaced.last_number == old @last_number
+        and not (old self).contradicts(segment) {
       identical(@believed, [segment])
     }
   }
 
   // Whatever the file holds, it doesn't take the copy back to an earlier position, unless it
-  // replaces the segments that gave that position.
+  // replaces the segments that gave that position, or settles a dispute by starting again.
   claim @replica.cursor.position >= old @replica.cursor.position
+    or (old @disputed_end is not none and @replica.cursor == Cursor {})
     or (unsealed?.news is some(:compacted(_, replaced))
       and replaced.last_number == old @last_number)
 
@@ -397,19 +428,40 @@ fn SegmentFiles.take_in(edit self, unsealed: Segment?) {
   }
 }
 
-// A compacted segment goes by its number, since what's left of those before it could be anything.
-// But if they have no id, only its cursor shows whether it's from the same copy.
+// A compacted segment goes by its number and the segment just before it, since what's left of the
+// others could be anything. But if they have no id, only its cursor shows whether it's from the
+// same copy.
 fn SegmentFiles.comes_next(self, segment: Segment) -> Bool {
   claim if segment.news is :compacted(_, replaced) {
     if result { replaced.last_number == @last_number }
   } else {
-    result == @replica.can_follow(segment.span)
+    result == @can_follow(segment.span)
   }
 
-  follows = @replica.can_follow(segment.span)
+  follows = @can_follow(segment.span)
   :compacted(_, replaced) = segment.news else return follows
   replaced.last_number == @last_number
+    and not @contradicts(segment)
     and (follows or @copy_id is not none or @is_corrected_by(segment))
+}
+
+// A compaction never moves the copy, so its segment ends just where the one before it does.
+fn SegmentFiles.contradicts(self, segment: Segment) -> Bool {
+  segment.news is :compacted(_, replaced)
+    and replaced.last_number == @last_number
+    and @last_ending is some(before)
+    and before.copy_id == segment.copy_id
+    and before.cursor != segment.span.to
+}
+
+// Nothing may skip ahead during a dispute, or the segments that came with the compacted one would
+// be believed. The copy either goes on from where it is, or starts again.
+fn SegmentFiles.can_follow(self, span: Span) -> Bool {
+  if span.from != @replica.cursor and @disputed_end is not none and @replica.has_begun() {
+    return span.from == Cursor {} and span.to == Cursor {}
+  }
+
+  @replica.can_follow(span)
 }
 
 // Cursors alone can't tell, since a loss leaves nothing for the next segment to follow on from.
@@ -429,16 +481,19 @@ fn SegmentFiles.is_corrected_by(self, segment: Segment) -> Bool {
 
 fn SegmentFiles.set_aside(edit self, stray: Segment, fault: Fault) {
   if @saved_id is none { @stray_ends.add(stray.span.to) }
+  if fault is :out_of_order and @contradicts(stray) { @disputed_end = stray.span.to }
   @lose_through(@last_number + 1, fault)
+  @last_ending = ending_of(stray)
 }
 
 // A lost segment could have changed any row, so only the chunks that come after it count.
 fn SegmentFiles.lose_through(edit self, number: Size, fault: Fault) {
-  claim @last_number == number
+  claim @last_number == number and @last_ending is none
   claim every key: AssetKey { @replica.pending.has(key) }
 
   @losses.push(Loss { first: @last_number + 1, last: number, fault })
   @last_number = number
+  @last_ending = none
   @replica.forget_rows()
   @believed = proof_only([])
 }
