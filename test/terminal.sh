@@ -1,0 +1,40 @@
+#!/usr/bin/env bash
+# Has a real terminal suspend captures in the background, and writes to the source meanwhile.
+set -eEu
+if [ "${1-}" != inside ]; then
+  exec script -qec "bash '$0' inside" /dev/null < /dev/null
+fi
+
+trap 'echo "failed at line $LINENO"' ERR
+trap 'kill -9 $(jobs -p) 2> /dev/null || true' EXIT
+set -m
+
+eventually() {
+  for _ in $(seq 2000); do
+    if "$@"; then return; fi
+    sleep 0.01
+  done
+  return 1
+}
+
+is_suspended() { [[ $(ps -o stat= -p $!) == T* ]]; }
+
+expect_exact_copy() {
+  grep -q ^ready out
+  "$PROGRAM" export copy > exported 2> stated
+  position=$(sed 's/^ready at position \([0-9]*\),.*/\1/' stated)
+  "$PROGRAM" dump live --at "$position" | cmp - exported
+}
+
+"$PROGRAM" init live
+(echo key,name,location,status; seq -f '%.0f,Pump,ICU,ready' 1000) | "$PROGRAM" load live -
+
+for _ in $(seq 10); do
+  rm -rf copy out
+  stty tostop
+  "$PROGRAM" capture live copy | tee out &
+  eventually is_suspended
+  timeout 20 "$PROGRAM" put live 7 Bed ICU ready > /dev/null
+  fg
+  expect_exact_copy
+done
