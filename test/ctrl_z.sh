@@ -1,13 +1,13 @@
 #!/usr/bin/env bash
-# Presses Ctrl-Z on real commands, and writes to the source while they're suspended. The simulated
-# machine can't do this, since it doesn't suspend a process at that signal.
+# Suspends real commands, by Ctrl-Z and in every other way but `kill -STOP`, and writes to the source
+# meanwhile. The simulated machine can't do this, since it doesn't suspend a process at those signals.
 set -eEu
 trap 'echo "failed at line $LINENO of $scene" >&2' ERR
 trap 'kill -9 $(jobs -p) 2> /dev/null || true' EXIT
 
 # A job has its own process group, as at a terminal. Without one, the system may drop the signal.
 start_job() {
-  scene="${FUNCNAME[-2]} $*"
+  scene="${FUNCNAME[-2]} $* at $signal"
   set -m
   "$PROGRAM" "$@" > printed 2> errors &
   job=$!
@@ -52,10 +52,12 @@ at_any_moment() {
   "$PROGRAM" load live rows.csv
   start_job capture live copy --min-chunk 1 --max-chunk 1 --follow 1s
   for _ in $(seq 20); do
-    sleep 0.005
-    eventually press_until_suspended
-    write_at_once
-    kill -CONT $job
+    for signal in $signals; do
+      sleep 0.005
+      eventually press_until_suspended
+      write_at_once
+      kill -CONT $job
+    done
   done
 
   # It follows the source, so that it outlasts the presses however fast the disk is.
@@ -69,7 +71,7 @@ at_any_moment() {
 }
 
 # A press may be ignored if it comes in the very instant that a commit ends.
-press_until_suspended() { is_suspended || { kill -TSTP $job && false; }; }
+press_until_suspended() { is_suspended || { kill -$signal $job && false; }; }
 
 # Starts a command on a source with one entry, while this script holds the log as a writer would.
 start_behind_a_writer() {
@@ -109,7 +111,7 @@ expect_to_carry_on() {
 
 while_waiting() {
   start_behind_a_writer "$@"
-  kill -TSTP $job
+  kill -$signal $job
   eventually is_suspended
   flock -u 8
   write_at_once
@@ -120,7 +122,7 @@ while_waiting() {
 
 during_a_commit() {
   start_commit "$@"
-  kill -TSTP $job
+  kill -$signal $job
   finish_commit head
   eventually is_suspended
   write_at_once
@@ -131,7 +133,7 @@ during_a_commit() {
 
 during_a_commit_that_fails() {
   start_commit "$@"
-  kill -TSTP $job
+  kill -$signal $job
   finish_commit rows.csv
   eventually is_suspended
   write_at_once
@@ -142,22 +144,26 @@ during_a_commit_that_fails() {
 
 resumed_before_the_commit_ends() {
   start_commit "$@"
-  kill -TSTP $job
+  kill -$signal $job
   sleep 0.05
   kill -CONT $job
   finish_commit head
   expect_to_carry_on 1
 }
 
+# POSIX has just these and STOP.
+signals="TSTP TTIN TTOU" signal=any
 at_any_moment
 
 # Each writer, with how many entries its first commit has, and how many it adds in all.
 exit_code=0
 while read -r first_commit entries command; do
-  while_waiting $command
-  during_a_commit $command
-  during_a_commit_that_fails $command
-  resumed_before_the_commit_ends $command
+  for signal in $signals; do
+    while_waiting $command
+    during_a_commit $command
+    during_a_commit_that_fails $command
+    resumed_before_the_commit_ends $command
+  done
 done << END
 1 1 put live 1 Pump ICU ready
 1 1 delete live 1
@@ -168,4 +174,4 @@ done << END
 END
 
 exit_code=1 entries=0
-while_waiting init live
+for signal in $signals; do while_waiting init live; done
