@@ -10,8 +10,9 @@
 5. A kill or a power cut loses no acknowledged change and no sealed work, and the next run carries on.
 6. A sealed segment is never changed, and only compaction removes one. A damaged one is never believed.
    Nor is one that's from another copy, or that neither follows on from those before it nor replaces them.
-7. The source takes writes all the while it's being copied, even if someone presses Ctrl-Z on the
-   capture, or on any other command that writes to it.
+7. The source takes writes all the while it's being copied, however the terminal suspends the capture,
+   or any other command that writes to it. Only `kill -STOP` is excepted. A capture never pauses the
+   source to catch up.
 8. No command cuts off a whole, sound commit that follows on from the head. One that a recovery is
    writing afresh is still the source's, and is safely on disk in `log.tail` until it's back in `log`.
 9. Compaction never changes a copy's rows, position or readiness, as any reader sees them, even if
@@ -36,6 +37,7 @@
 - Between the return of an old `head` and the next write or marker, a capture or a follower that has
   gone past that head fails, and may call the log damaged. After that write, a new run carries on.
 - A writer may wait for a marker's commit, as for any other. It never waits while a chunk is read or sealed.
+- A writer that has waited ten seconds gives up its place to say so, once, and then lines up again.
 - A suspended capture or recopy still holds up other runs on the same copy, unless it's between rounds.
 - A copy is "ready" as of its own position, however far the source has moved on since.
 - A copy isn't ready while a suspect range is being recopied.

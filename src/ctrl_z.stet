@@ -1,20 +1,26 @@
 // A suspended process keeps its locks, so Ctrl-Z has to wait until the source's have been let go.
+// The terminal's other ways to suspend a job count as Ctrl-Z here.
 import sockets
 import tasks
-import unix { Process, ProcessControl }
+import unix { Process, ProcessControl, SignalKind }
+import ./background_stops { BackgroundStops }
 
 // Runs `work`. A Ctrl-Z that comes meanwhile takes effect once it has ended, even if it fails.
 pub fn put_off<R: Owned, E>(work: fn() -> R fails E) -> R fails E {
-  var is_wanted = false
+  var is_wanted = false, stop = SignalKind.tstp
   outcome = sockets.receive_signals([:tstp, :cont], signals => {
+    BackgroundStops.redirect()
     ended: Outcome<R, E> = (:done(work())) catch e { :failed(e) }
+    if BackgroundStops.restore() is some(number) and SignalKind.of_number(number) is some(kind) {
+      stop = kind  // The shell goes by this to say why the job has stopped.
+    }
 
     // A job can be resumed before this process has been suspended.
     while signals.next(wait: 0s) is some(signal) { is_wanted = signal is :tstp }
     ended
   })
 
-  if is_wanted { suspend() }
+  if is_wanted { suspend(stop) }
   match take outcome {
     :done(value) => value
     :failed(e) => fail e
@@ -29,7 +35,7 @@ pub fn cancels<R: Owned, E>(wait: fn() -> R fails E) -> R fails E {
 }
 
 // Ctrl-Z has no effect on process 1, which this may be in a container.
-fn suspend() {
+fn suspend(stop: SignalKind) {
   pid = Process.pid()
-  if pid > 1 { _ = ProcessControl.signal(pid, :tstp) }
+  if pid > 1 { _ = ProcessControl.signal(pid, stop) }
 }

@@ -1,11 +1,25 @@
 // Helpers for the tests that run the real main on a simulated machine.
 import io
 import server/scenarios { CommandResult, read_file_bytes, run_command, write_file }
+import ./background_stops { BackgroundStops }
 import ./main
+
+// The simulated machine has no terminal to stop a job, and calls of the real library are slow
+// there.
+data NoTerminal {}
+
+NoTerminal is BackgroundStops {
+  fn redirect(self) {}
+  fn restore(self) -> Int? { none }
+}
+
+fn run_main() -> u8 {
+  with BackgroundStops = NoTerminal {} { main.main() }
+}
 
 // Runs a scene on a machine that has an empty source, in the folder `live`.
 pub fn with_source(scene: fn()) {
-  scenarios.run(main.main, autostart: false, () => {
+  scenarios.run(run_main, autostart: false, () => {
     _ = output_of("init live")
     scene()
   })

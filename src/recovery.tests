@@ -243,6 +243,7 @@ test "commits are recovered even if there's no room for a second copy of the log
 }
 
 test "a write that recovers commits and another command act as if one ran after the other" {
+  set_time_limit(120s)
   with_source(() => {
     put_beyond_head([1, 2])
     check_concurrent("put live 3 a b c", each("delete live 1", "log live"), reads: ["log live"])

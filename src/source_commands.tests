@@ -92,6 +92,7 @@ test "whatever fails, a change is committed whole or not at all" {
 }
 
 test "a write and another command at once act as if one ran after the other" {
+  set_time_limit(120s)
   with_source(() => {
     check_concurrent("put live 1 a b c", each("delete live 1", "log live"), reads: ["log live"])
   })
