@@ -37,6 +37,40 @@ test "a block is refused until it has been copied, and is then printed alone" {
   })
 }
 
+test "a range of a copy that isn't ready is only said to be copied" {
+  with_source(() => {
+    (ventilator, bed) = ("205,Ventilator,Ward 3,in use\n", "310,Bed,Ward 3,cleaning\n")
+    input = "{header}101,Infusion pump,ICU,ready\n{ventilator}{bed}"
+    expect run_command("load live -", input: input).stdout == "committed at position 3\n"
+    expect output_of("capture live copy --max-chunk 2 --chunks 1")
+      == "chunk 0..309: 2 read, 0 collided\nnot ready at position 5, with keys 310..end to copy\n"
+    expect export_keys("200..299") == CommandResult {
+      stdout: "{header}{ventilator}",
+      stderr: "keys 200..299 copied at position 5, with 1 row\n",
+    }
+
+    expect export_keys("0007").stderr == "keys 7..7 copied at position 5, with 0 rows\n"
+
+    expect output_of("capture live copy --compact-at 2") == """
+      chunk 310..end: 1 read, 0 collided
+      ready at position 7, with 3 rows
+      compacted 2 segments
+
+      """
+    expect export_keys("200..299") == CommandResult {
+      stdout: "{header}{ventilator}",
+      stderr: "ready at position 7, with 1 row\n",
+    }
+
+    expect output_of("recopy live copy 100..199 --chunks 0")
+      == "not ready at position 7, with keys 100..199 to copy\n"
+    expect export_keys("200..end") == CommandResult {
+      stdout: "{header}{ventilator}{bed}",
+      stderr: "keys 200..end copied at position 7, with 2 rows\n",
+    }
+  })
+}
+
 test "a range that recopy wouldn't take is a wrong command line" {
   with_four_segments(() => {
     outcome = export_keys(each("299..200", "", "10..", "..20", "-1", "1,2", "9223372036854775808"))
