@@ -3,8 +3,7 @@
 ## Rules that must always hold
 1. A row from a chunk never overrides a newer change.
 2. A row from a chunk never revives a deleted row.
-3. The copy is called ready only when every key range is covered. The "ready" of `export --keys` speaks
-   only for the keys that were asked for.
+3. The copy is called ready only when every key range is covered. That goes for every command's output.
 4. A ready copy equals the source exactly, at the log position that it states, also when commits are
    recovered while a chunk is open, and after any mix of captures, recopies, damage and compactions.
 5. A kill or a power cut loses no acknowledged change and no sealed work, and the next run carries on.

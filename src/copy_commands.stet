@@ -169,6 +169,15 @@ pub spec fn is_honest(line: [u8]) -> Bool {
   }
 }
 
+// The same for standard error, where the copy is the one that has just been read.
+pub spec fn is_honest_notice(line: [u8]) -> Bool {
+  if line.starts_with("ready") {
+    last segment_files.open returned files
+      and files.is_exact_in(all_keys)
+      and says_ready_at(line, files.replica.cursor.position)
+  }
+}
+
 spec fn says_ready_at(line: [u8], position: Size) -> Bool {
   line.starts_with("ready at position {position},")
 }

@@ -1,7 +1,7 @@
 import bytes
 import server/scenarios { CommandResult, read_file_bytes, run_command, write_file }
 import ./entries { Item }
-import ./helpers { damage, expect_exact_copy, output_of, refusal_of, with_six_rows }
+import ./helpers { damage, expect_exact_copy, output_of, refusal_of, with_six_rows, with_source }
 import ./seal
 import ./segments { Segment }
 
@@ -98,5 +98,43 @@ test "a segment that can't be read at all fails the command, which names its fil
       "compact copy",
     )
     expect refusal_of(command) == "weave: \"copy/segments/00000002.seg\": it's a folder\n"
+  })
+}
+
+test "no command says \"ready\" anywhere in its output, unless every key is covered" {
+  with_source(() => {
+    for key in [10, 20, 30] { _ = output_of("put live {key} pump ICU fine") }
+    _ = output_of("capture live copy --max-chunk 1 --chunks {each(0, 2, 3)}")
+    match each(0..3) {
+      0 => {}
+      1 => _ = output_of("recopy live copy 30 --chunks 0")
+      else => write_file("copy/segments/00000001.seg", "x")
+    }
+
+    outcome = run_command(
+      each(
+        "init live",
+        "put live 1 a b c",
+        "delete live 1",
+        "load live -",
+        "churn live --commits 1",
+        "dump live",
+        "log live",
+        "capture live copy --chunks 0 --compact-at 2",
+        "capture live copy --max-chunk 1 --chunks 1",
+        "recopy live copy 10..20 --max-chunk 1 --chunks 1",
+        "compact copy",
+        "verify live copy",
+        "status copy",
+        "export copy",
+        "export copy --keys 20",
+        "export copy --keys 0..end",
+      )
+    )
+
+    said = (outcome.stdout + outcome.stderr).replace("not ready", "").replace("isn't ready", "")
+    if said.words().any(word => word.starts_with("ready")) {
+      expect output_of("status copy").starts_with("ready")
+    }
   })
 }

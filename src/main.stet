@@ -10,6 +10,7 @@ import ./ctrl_z
 import ./entries { Entry }
 import ./keys { AssetKey, KeyRange }
 import ./segment_files { SegmentFiles }
+import ./sheets
 import ./source_commands
 
 // Copies an equipment inventory while it goes on changing.
@@ -91,8 +92,28 @@ claim before SegmentFiles.append(_, segment) {
   }
 }
 
-// No command calls a copy ready unless it's an exact one.
+// No command calls a copy ready unless it's an exact one, on either stream. Apart from these, there's
+// only CSV, help, and messages about a failure or a wait.
 claim before Console.print(line) { copy_commands.is_honest(line) }
+claim before io.print_error(line) { copy_commands.is_honest_notice(line) }
+claim never uses Stdout except [
+  Console.print,
+  Stdout.flush,
+  sheets.print_rows,
+  source_commands.print_log,
+  cli.read,
+  cli.report,
+]
+
+claim never uses Log except [
+  io.print_error,
+  io.report,
+  cli.report,
+  io.save_new,
+  io.File.lock,
+  change_log.ChangeLog.take_turn,
+  segment_files.wait_for_lock,
+]
 
 fn run(command: Command) {
   // Copying changes no row of the source.
