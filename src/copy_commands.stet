@@ -102,11 +102,16 @@ pub fn export_rows(copy_folder: Path, wanted: KeyRange?) {
 
   claim if succeeds { sheets.print_rows returned _ and io.print_error called }
   claim segment_files.open.calls.size <= 1 and sheets.print_rows.calls.size <= 1
+  claim before io.print_error(line) { is_honest_notice(line) }
   claim before io.print_error(line) {
     last segment_files.open returned files
-      and says_ready_at(line, files.replica.cursor.position)
       and last sheets.print_rows(rows) returned _
-      and line == ready_line(files.replica.cursor.position, rows.entries().size)
+      and line
+        == if files.replica.is_ready() {
+          ready_line(files.replica.cursor.position, rows.entries().size)
+        } else {
+          copied_line(asked, files.replica.cursor.position, rows.entries().size)
+        }
   }
 
   // No key outside the range holds it up.
@@ -127,7 +132,14 @@ pub fn export_rows(copy_folder: Path, wanted: KeyRange?) {
 
   rows = files.replica.inventory.rows_in(range)
   sheets.print_rows(rows)
-  io.print_error(ready_line(files.replica.cursor.position, rows.count()))
+  (position, count) = (files.replica.cursor.position, rows.count())
+  io.print_error(
+    if files.replica.is_ready() {
+      ready_line(position, count)
+    } else {
+      copied_line(range, position, count)
+    }
+  )
 }
 
 // Compares every covered key with the source, as it was at the copy's position.
@@ -200,4 +212,10 @@ fn summary(files: SegmentFiles) -> Text {
 
 fn ready_line(position: Size, row_count: Size) -> Text {
   "ready at position {position}, with {row_count.with_noun("row", "rows")}"
+}
+
+fn copied_line(range: KeyRange, position: Size, row_count: Size) -> Text {
+  claim not result.starts_with("ready")
+
+  "keys {range} copied at position {position}, with {row_count.with_noun("row", "rows")}"
 }

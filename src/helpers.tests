@@ -121,13 +121,14 @@ pub fn expect_exact_range_or_refusal(first: Int, last: Int) {
     .lines()
     .filter(line => line.cut(',').0.to_int() is some(key) and first <= key <= last)
     .map(line => "{line}\n")
-  expect exported == export_of(position, rows)
+  verdict = if state.starts_with("ready") { Text("ready") } else { "keys {first}..{last} copied" }
+  expect exported == export_of(verdict, position, rows)
 }
 
-pub fn export_of(position: Int, rows: [Text]) -> CommandResult {
+pub fn export_of(verdict: Str, position: Int, rows: [Text]) -> CommandResult {
   CommandResult {
     stdout: "key,name,location,status\n" + rows.join(""),
-    stderr: "ready at position {position}, with {rows.size.with_noun("row", "rows")}\n",
+    stderr: "{verdict} at position {position}, with {rows.size.with_noun("row", "rows")}\n",
   }
 }
 

@@ -92,10 +92,11 @@ claim before SegmentFiles.append(_, segment) {
   }
 }
 
-// No command calls a copy ready unless it's an exact one, on either stream. Apart from these, there's
-// only CSV, help, and messages about a failure or a wait.
+// No command calls a copy ready unless it's an exact one, on either stream. Apart from these,
+// there's only CSV, help, and messages about a failure or a wait.
 claim before Console.print(line) { copy_commands.is_honest(line) }
 claim before io.print_error(line) { copy_commands.is_honest_notice(line) }
+
 claim never uses Stdout except [
   Console.print,
   Stdout.flush,

@@ -14,7 +14,14 @@ fn export_keys(range: Str) -> CommandResult { run_command("export copy --keys {r
 
 // An export of those of `with_six_rows`'s rows.
 fn pumps_at(position: Int, keys: [Int]) -> CommandResult {
-  export_of(position, keys.map(key => "{key},pump,ICU,ready\n"))
+  export_of("ready", position, pumps(keys))
+}
+
+fn pumps(keys: [Int]) -> List<Text> { keys.map(key => "{key},pump,ICU,ready\n") }
+
+// The same, from a copy that has other keys still to copy.
+fn expect_copied(range: Str, position: Int, keys: [Int]) {
+  expect export_keys(range) == export_of("keys {range} copied", position, pumps(keys))
 }
 
 test "a block is refused until it has been copied, and is then printed alone" {
@@ -101,8 +108,8 @@ test "only the suspect keys inside the range hold it up, even if they have no ro
       _ = output_of("recopy live copy {range} --chunks 0")
     }
 
-    expect export_keys("0..14") == pumps_at(8, [10])
-    expect export_keys("27..54") == pumps_at(8, [30, 40, 50])
+    expect_copied("0..14", 8, [10])
+    expect_copied("27..54", 8, [30, 40, 50])
     expect export_keys("0..15") == refused_for("15..15")
     expect export_keys("17..22") == refused_for("17..22")
     expect export_keys("26..55") == refused_for("26..26, 55..55")
@@ -122,7 +129,7 @@ test "after a loss, only later chunks are exported, so the row that it deleted i
   with_four_segments(() => {
     if each(true, false) { remove_file(path_of_segment(2)) } else { damage(path_of_segment(2)) }
     expect export_keys("10..40") == refused_for("10..29")
-    expect export_keys("30..end") == pumps_at(13, [30, 40, 50, 60])
+    expect_copied("30..end", 13, [30, 40, 50, 60])
   })
 }
 
@@ -132,11 +139,11 @@ test "one block is exported while another is being recopied, and it follows the 
     recopy = start_command("recopy live copy 40..50 --max-chunk 1 --row-time 1m")
     wait(1s)
     for change in ["delete live 20", "put live 25 pump ICU ready"] { _ = output_of(change) }
-    expect export_keys("0..39") == pumps_at(8, [10, 20, 30])
+    expect_copied("0..39", 8, [10, 20, 30])
     expect export_keys("0..49") == refused_for("40..49")
 
     wait(1m)
-    expect export_keys("0..49") == pumps_at(12, [10, 25, 30, 40])
+    expect_copied("0..49", 12, [10, 25, 30, 40])
     expect export_keys("0..end") == refused_for("50..50")
     expect recopy.exit_code() is none and recopy.wait_for_exit(2m) == 0
   })

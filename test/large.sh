@@ -16,7 +16,7 @@ awk 'BEGIN {
 "$PROGRAM" recopy live copy 0 --chunks 0
 sed 2d rows.csv > expected
 "$PROGRAM" export copy --keys 1..end 2> stated | cmp - expected
-grep -qx 'ready at position [0-9]*, with 999,999 rows' stated
+grep -qx 'keys 1\.\.end copied at position [0-9]*, with 999,999 rows' stated
 "$PROGRAM" capture live copy
 
 before=$(ls copy/segments | wc -l)

@@ -56,12 +56,17 @@ wait $bo
 
 sort -n receipts.* > told
 for exported in exported.*[0-9] exported.last; do
-  position=$(sed 's/^ready at position \([0-9]*\),.*/\1/' "stated.${exported#exported.}")
   case $exported in
     *.low.*) first=0 last=19 ;;
     *.high.*) first=181 last=210 ;;
     *) first=0 last=210 ;;
   esac
+
+  # A range may have been exported before its recopy began, during it, or after it.
+  verdict=ready
+  if [ $first..$last != 0..210 ]; then verdict="(ready|keys $first\.\.(19|end) copied)"; fi
+  grep -Eq "^$verdict at position" "stated.${exported#exported.}"
+  position=$(sed 's/.* at position \([0-9]*\),.*/\1/' "stated.${exported#exported.}")
 
   awk -v position="$position" -v first=$first -v last=$last '
     $1 <= position + 0 && first + 0 <= $2 && $2 <= last + 0 { rows[$2] = $3 }
