@@ -147,6 +147,52 @@ test "chunks grow while the source is quiet, shrink while it's busy, and resume 
   })
 }
 
+// Changes a row in the chunk in each way, with 5 MB of other changes after each step.
+fn write_long_backlog() {
+  write_file("rows", "key,name,location,status\n99,{"x".repeat(2_500_000)},b,c\n")
+  for change in ["put live 30 a b c", "delete live 40", "put live 30 d e f"] {
+    for command in [change, "load live rows", "load live rows"] { _ = output_of(command) }
+  }
+
+  _ = output_of("delete live 99")
+}
+
+test "a long backlog is sealed in pieces, whenever it comes, and still wins over an open chunk" {
+  run_as_written()
+  with_six_rows(() => {
+    if each(false, true) { _ = output_of("capture live copy --max-chunk 2 --chunks 1") }
+    is_chunk_open = each(true, false)
+    if not is_chunk_open { write_long_backlog() }
+    capture = start_command("capture live copy --min-chunk 8 --row-time 1m")
+    wait(1s)
+    if is_chunk_open { write_long_backlog() }
+
+    expect capture.wait_for_exit(1h) == 0
+    expect capture.stdout().contains(" read, {if is_chunk_open { 3 } else { 0 }} collided\n")
+    expect io.list("copy/segments").all(file => file.stat.size < 5_100_000)
+    expect run_command("export copy").stdout == output_of("dump live")
+  })
+}
+
+test "only a capture that has fallen behind takes the largest chunks that it may" {
+  run_as_written()
+  with_source(() => {
+    _ = output_of("churn live --commits 1 --batch 2000 --keys 400")
+    capture = "capture live copy --min-chunk 2 --max-chunk 32"
+    expect chunk_sizes(output_of("{capture} --chunks 1")) == [2]
+
+    // It catches up with this before its next chunk.
+    _ = output_of("churn live --commits 1 --batch 12000 --keys 400")
+    expect chunk_sizes(output_of("{capture} --chunks 1")) == [4]
+
+    // On a slow disk, there are more changes by the time that each segment has been saved.
+    set_disk_fault(:slow(1s))
+    churn = start_command("churn live --commits 100 --batch 12000 --keys 400")
+    expect chunk_sizes(output_of("{capture} --chunks 3"))[1..] == [32, 32]
+    churn.signal(:kill)
+  })
+}
+
 test "a copy refuses a source with another history, whether shorter or longer" {
   with_six_rows(() => {
     _ = output_of("capture live copy")

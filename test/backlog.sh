@@ -45,3 +45,14 @@ expect_little_memory() {
 start capture live copy --min-chunk 100000 --max-chunk 100000 --row-time 30us
 eventually has_head_moved
 expect_little_memory 500 1
+
+# It comes while a later chunk is open.
+"$PROGRAM" recopy live copy 0..end --chunks 0
+start capture live copy --min-chunk 100000 --max-chunk 100000 --row-time 40us
+eventually has_head_moved
+expect_little_memory 200 1
+
+# It comes during a follower's pause.
+start capture live copy
+eventually grep -q ^ready printed
+expect_little_memory 200 0
