@@ -28,9 +28,6 @@ fn Options.bounds(self) -> Bounds {
   Bounds { least: @min_chunk else min(64, @max_chunk), most: @max_chunk }
 }
 
-// A long backlog is sealed in pieces of about this size, so that it's never all in memory.
-const backlog_piece_bytes = 4 << 20
-
 pub type Engine { log: ChangeLog, table: LiveTable, pub files: SegmentFiles, options: Options }
 
 // Its table is that history replayed up to some position.
@@ -157,27 +154,16 @@ fn Engine.follow_log(edit self) {
     identical(@files.replica.pending, old @files.replica.pending)
   }
 
-  var from = @files.replica.cursor, entries = List<Entry>()
   if not @files.replica.has_begun() { return }
 
   spec pending = @files.replica.pending
-  var reader = @log.reader(from, @log.durable_head())
-  while reader.next() is some(batch) {
-    invariant from == @files.replica.cursor and (reader.at != reader.to or from == reader.to)
+  var reader = @log.reader(@files.replica.cursor, @log.durable_head())
+  while not reader.is_done() {
+    invariant reader.at == @files.replica.cursor
     invariant identical(@files.replica.pending, pending)
     invariant last ChangeLog.durable_head returned head and reader.to == head
-    invariant every log: List<Entry> {
-      if reads_back_as(log) and reader.at.position <= log.size {
-        Span { from, to: reader.at, entries }.is_part_of(log)
-      }
-    }
 
-    entries.extend(batch)
-    if reader.at == reader.to or reader.at.offset - from.offset >= backlog_piece_bytes {
-      span = Span { from, to: reader.at, entries: replace(edit entries, []) }
-      @files.append(Segment { span, news: :nothing })
-      from = reader.at
-    }
+    @files.append(Segment { span: reader.next_piece(), news: :nothing })
   }
 }
 
@@ -206,14 +192,15 @@ fn Engine.copy_chunk(edit self, wanted: KeyRange) {
     if succeeds and reads_back_as(log) and (old self).reads_from(log) { @reads_from(log) }
   }
 
-  // What's woven is the chunk that was read, and what's sealed is the segment that was woven.
+  // What's woven is the range that was read, and the only chunk that's sealed is the woven one.
   claim before segments.woven(_, _, chunk) {
-    last LiveTable.read_chunk returned found and identical(found, chunk)
+    last LiveTable.read_chunk returned found and found.range == chunk.range
   }
 
   claim before SegmentFiles.append(_, segment) {
-    last segments.woven returned woven
-      and identical(segment, Segment { ..woven, next_chunk_size: segment.next_chunk_size })
+    segment.news is :nothing
+      or (last segments.woven returned woven
+        and identical(segment, Segment { ..woven, next_chunk_size: segment.next_chunk_size }))
   }
 
   claim before Console.print(line) { not line.starts_with("ready") }
@@ -221,22 +208,34 @@ fn Engine.copy_chunk(edit self, wanted: KeyRange) {
   // Each chunk makes progress.
   claim if succeeds { not @files.replica.pending.has(wanted.first) }
 
+  (has_begun, cursor) = (@files.replica.has_begun(), @files.replica.cursor)
   bounds = @options.bounds()
   size = bounds.size_to_use(@files.chunk_size)
   @table.refresh(@log)  // This keeps a long replay out of the time between the markers.
 
   low = @log.append([:low_marker])
-  chunk = @table.read_chunk(@log, wanted, size)
+  var chunk = @table.read_chunk(@log, wanted, size)
   if @options.row_time > 0s { _ = tasks.sleep(@options.row_time * chunk.rows.size) }
   high = @log.append([:high_marker])
   @table.check_read_between(@log, low, high)
 
-  // A new copy needs none of the log before its first marker.
-  span = @log.read_span(if @files.replica.has_begun() { @files.replica.cursor } else { low }, high)
+  // If the log since the last segment is long, only its last piece is sealed with the chunk.
   (range, rows_read) = (chunk.range, chunk.rows.size)
-  collisions = chunks.count_collisions(range, span.entries_after(low.position))
-  var segment = segments.woven(span, low.position, chunk)
-  segment.next_chunk_size = bounds.next_size(size, rows_read, collisions)
-  @files.append(segment)
-  Console.print("chunk {range}: {rows_read} read, {collisions} collided")
+  start = if has_begun { cursor } else { low }  // A new copy needs none of the log before this.
+  var reader = @log.reader(start, high), collided = Set<AssetKey>()
+  loop {
+    span = reader.next_piece()
+    collided.extend(chunks.collisions_in(range, span.entries_after(low.position)))
+    if reader.is_done() {
+      var segment = segments.woven(span, low.position, chunk)
+      segment.next_chunk_size = bounds.next_size(size, rows_read, collided.size)
+      @files.append(segment)
+      break
+    }
+
+    chunk.weave(span.entries_after(low.position))
+    @files.append(Segment { span, news: :nothing })
+  }
+
+  Console.print("chunk {range}: {rows_read} read, {collided.size} collided")
 }

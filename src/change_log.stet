@@ -361,25 +361,34 @@ pub fn BatchReader.next(edit self) -> List<Entry>? {
   batch.entries
 }
 
-pub fn ChangeLog.read_span(self, from: Cursor, to: Cursor) -> Span {
-  claim if succeeds { result.from == from and result.to == to }
+// A long stretch of the log is read in pieces of about this size, so that it's never all in memory.
+const piece_bytes = 4 << 20
+
+// Reads the next piece, which is whole batches. It's only empty if there are none left.
+pub fn BatchReader.next_piece(edit self) -> Span {
+  claim @to == old @to
+  claim if succeeds { result.from == old @at and result.to == @at }
   claim every log: List<Entry> {
-    if succeeds and reads_back_as(log) and from.position <= log.size { result.is_part_of(log) }
+    if succeeds and reads_back_as(log) and old @at.position <= log.size { result.is_part_of(log) }
   }
 
-  var reader = @reader(from, to), entries = List<Entry>()
-  while reader.next() is some(batch) {
+  from = @at
+  var entries = List<Entry>()
+  while @at.offset - from.offset < piece_bytes and take @next() is some(batch) {
+    invariant @to == old @to
     invariant every log: List<Entry> {
       if reads_back_as(log) and from.position <= log.size {
-        Span { from, to: reader.at, entries }.is_part_of(log)
+        Span { from, to: @at, entries }.is_part_of(log)
       }
     }
 
-    entries.extend(batch)
+    entries.append(batch)
   }
 
-  Span { from, to, entries }
+  Span { from, to: @at, entries }
 }
+
+pub fn BatchReader.is_done(self) -> Bool { @at == @to }
 
 // The source's table as it was after that many entries.
 pub fn ChangeLog.inventory_at(self, position: Size) -> Inventory {

@@ -40,7 +40,7 @@ pub fn Chunk.weave(edit self, window: [Entry]) {
   }
 }
 
-// How many of the range's keys the window changes.
-pub fn count_collisions(range: KeyRange, window: [Entry]) -> Size {
-  Set.of(window.filter_map(entry => entry.key()).filter(key => range.has(key))).size
+// The range's keys that the window changes, with repeats.
+pub fn collisions_in(range: KeyRange, window: [Entry]) -> List<AssetKey> {
+  window.filter_map(entry => entry.key()).filter(key => range.has(key))
 }

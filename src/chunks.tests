@@ -33,7 +33,7 @@ test "stale rows give way to updates, deletes and inserts, but only in the range
 
   chunk.weave(window)
   expect chunk.rows == Map.of_pairs([(1, item("newer")), (3, item("stale")), (4, item("new"))])
-  expect count_collisions(range, window) == 3
+  expect Set.of(collisions_in(range, window)).size == 3
 }
 
 // With so few keys, changes often collide.

@@ -77,7 +77,10 @@ pub Cursor is Bytes { is_saved = true }
 // All the entries between two cursors.
 pub data Span { from: Cursor, to: Cursor, entries: List<Entry> }
 
-pub fn Span.entries_after(self, position: Size) -> [Entry] { @entries[position - @from.position..] }
+// The position may be outside the span.
+pub fn Span.entries_after(self, position: Size) -> [Entry] {
+  @entries[(position - @from.position).clamp(0, @entries.size)..]
+}
 
 pub spec fn Span.is_part_of(self, log: [Entry]) -> Bool {
   @from.position <= @to.position <= log.size and @entries == log[@from.position..@to.position]

@@ -39,10 +39,10 @@ pub fn LiveTable.refresh(edit self, source: ChangeLog) {
   }
 
   var reader = source.reader(@applied, source.head())
-  while reader.next() is some(batch) {
+  while not reader.is_done() {
     invariant reader.at == @applied
 
-    @inventory.apply(batch)
+    @inventory.apply(reader.next_piece().entries)
     @applied = reader.at
   }
 }

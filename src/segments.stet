@@ -42,7 +42,6 @@ pub spec fn Segment.covers(self, key: AssetKey) -> Bool {
 // The segment for a chunk that was read after the marker at `low`, and before the one that ends the
 // span.
 pub fn woven(take span: Span, low: Size, take chunk: Chunk) -> Segment {
-  require span.from.position <= low <= span.from.position + span.entries.size
   claim result.span == old span
   claim result.news is :copied(copied) and copied.range == old chunk.range
   claim every log: List<Entry> {

@@ -2,8 +2,11 @@
 # Stops a real capture while millions of changes go by, and looks at its memory once it has resumed.
 set -eu
 
-"$PROGRAM" init live
-(echo key,name,location,status; seq -f '%.0f,Pump,ICU,ready' 0 99999) | "$PROGRAM" load live -
+new_source() {
+  rm -rf live copy
+  "$PROGRAM" init live
+  (echo key,name,location,status; seq -f '%.0f,Pump,ICU,ready' 0 99999) | "$PROGRAM" load live -
+}
 
 eventually() {
   for _ in $(seq 3000); do
@@ -42,17 +45,20 @@ expect_little_memory() {
 }
 
 # The backlog comes while a new copy's first chunk is open. That chunk has every key.
+new_source
 start capture live copy --min-chunk 100000 --max-chunk 100000 --row-time 30us
 eventually has_head_moved
 expect_little_memory 500 1
 
 # It comes while a later chunk is open.
-"$PROGRAM" recopy live copy 0..end --chunks 0
+new_source
+"$PROGRAM" capture live copy --chunks 1
 start capture live copy --min-chunk 100000 --max-chunk 100000 --row-time 40us
 eventually has_head_moved
 expect_little_memory 200 1
 
 # It comes during a follower's pause.
+new_source
 start capture live copy
 eventually grep -q ^ready printed
 expect_little_memory 200 0
