@@ -15,6 +15,11 @@ pub fn Entry.key(self) -> AssetKey? {
   }
 }
 
+// The row that a change leaves its key with.
+pub spec fn Entry.row(self) -> Item? {
+  if self is :put(_, item) { item } else { none }
+}
+
 // What entries mean: a key's row is what the latest change to it left, or `before` if there's none.
 pub spec fn row_after(before: Item?, key: AssetKey, entries: [Entry]) -> Item? {
   latest = entries.last() else return before

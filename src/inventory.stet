@@ -47,6 +47,18 @@ pub fn Inventory.apply(edit self, entries: [Entry]) {
     replay_catches_up(log, from, from, from + entries.size, key)
   }
 
+  if entries.filter_map(entry => entry.key()).is_sorted() {
+    @apply_each(entries)
+  } else {
+    @apply_latest(entries)
+  }
+}
+
+fn Inventory.apply_each(edit self, entries: [Entry]) {
+  claim every key: AssetKey {
+    @rows.get(key) == row_after((old @rows).get(key), key, entries)
+  }
+
   spec before = @rows
   for at, entry in entries {
     invariant @rows.is_valid()
@@ -54,11 +66,59 @@ pub fn Inventory.apply(edit self, entries: [Entry]) {
       @rows.get(key) == row_after(before.get(key), key, entries[..at])
     }
 
-    match entry {
-      :put(key, item) => _ = @rows.put(key, item)
-      :delete(key) => _ = @rows.remove(key)
-      :low_marker | :high_marker => {}
+    @apply_one(entry)
+  }
+}
+
+// Applies just each key's latest change, in key order. That's about twice as fast for a long run of
+// scattered changes, and a capture has to apply those faster than they're made.
+fn Inventory.apply_latest(edit self, entries: [Entry]) {
+  claim every key: AssetKey {
+    @rows.get(key) == row_after((old @rows).get(key), key, entries)
+  }
+
+  spec before = @rows
+  var latest = Map<AssetKey, Size>()
+  for at, entry in entries {
+    invariant every key: AssetKey {
+      if latest.get(key) is some(place) {
+        place < at
+          and entries[place].key() == key
+          and row_after(before.get(key), key, entries[..at]) == entries[place].row()
+      } else {
+        row_after(before.get(key), key, entries[..at]) == before.get(key)
+      }
     }
+
+    if entry.key() is some(key) { latest[key] = at }
+  }
+
+  var changed = latest.keys()
+  changed.sort_by_int(key => key)
+  for done, next in changed {
+    invariant @rows.is_valid()
+    invariant every key: AssetKey {
+      @rows.get(key)
+        == if changed[..done].has(key) {
+          row_after(before.get(key), key, entries)
+        } else {
+          before.get(key)
+        }
+    }
+
+    @apply_one(entries[latest[next]])
+  }
+}
+
+fn Inventory.apply_one(edit self, entry: Entry) {
+  claim every key: AssetKey {
+    @rows.get(key) == if entry.key() == key { entry.row() } else { (old @rows).get(key) }
+  }
+
+  match entry {
+    :put(key, item) => _ = @rows.put(key, item)
+    :delete(key) => _ = @rows.remove(key)
+    :low_marker | :high_marker => {}
   }
 }
 
