@@ -19,6 +19,7 @@
 10. A segment is removed only once a sound one that replaces it is safely on disk.
 11. `export --keys` prints exactly the source's rows in that range, at the position that it states. It
     prints nothing while any key in the range is still to be copied, and no other key holds it up.
+12. A capture's memory doesn't grow with its backlog.
 
 ## Other rules that a user would notice
 - A key is an asset number, a whole number from 0 to 2^63 - 1, and a row has a name, a location and a
@@ -38,6 +39,9 @@
 - A writer may wait for a marker's commit, as for any other. It never waits while a chunk is read or sealed.
 - A writer that has waited ten seconds gives up its place to say so, once, and then lines up again.
 - A suspended capture or recopy still holds up other runs on the same copy, unless it's between rounds.
+- A capture is behind if 10,000 entries or more are still to be sealed as it begins a chunk, so never at
+  a new copy's first. Once it has caught up, the usual rule goes on from the size that it has reached.
+- A chunk that a long backlog came during is sealed after it, in the last of several segments.
 - A copy is "ready" as of its own position, however far the source has moved on since.
 - A copy isn't ready while a suspect range is being recopied.
 - A key that's still to be copied holds up `export --keys` even if it has no row. The refusal lists all

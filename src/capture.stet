@@ -209,9 +209,13 @@ fn Engine.copy_chunk(edit self, wanted: KeyRange) {
   claim if succeeds { not @files.replica.pending.has(wanted.first) }
 
   (has_begun, cursor) = (@files.replica.has_begun(), @files.replica.cursor)
+  is_behind = has_begun and pacing.is_far_behind(@log.head().position - cursor.position)
   bounds = @options.bounds()
-  size = bounds.size_to_use(@files.chunk_size)
-  @table.refresh(@log)  // This keeps a long replay out of the time between the markers.
+  size = bounds.size_to_use(@files.chunk_size, is_behind)
+
+  // This keeps a long replay out of the time between the markers. But if the copy is behind, as
+  // much again would be waiting by the time that it had ended.
+  if not is_behind { @table.refresh(@log) }
 
   low = @log.append([:low_marker])
   var chunk = @table.read_chunk(@log, wanted, size)

@@ -185,11 +185,18 @@ test "only a capture that has fallen behind takes the largest chunks that it may
     _ = output_of("churn live --commits 1 --batch 12000 --keys 400")
     expect chunk_sizes(output_of("{capture} --chunks 1")) == [4]
 
-    // On a slow disk, there are more changes by the time that each segment has been saved.
-    set_disk_fault(:slow(1s))
-    churn = start_command("churn live --commits 100 --batch 12000 --keys 400")
-    expect chunk_sizes(output_of("{capture} --chunks 3"))[1..] == [32, 32]
-    churn.signal(:kill)
+    // These come while it's saving a segment.
+    running = start_command("{capture} --chunks 3 --row-time 1s")
+    wait(4s)
+    set_disk_fault(:stalled("copy/segments"))
+    wait(1m)
+    (backlog, sizes) = each((9999, [8, 16, 32]), (10_000, [8, 32, 32]))
+    _ = output_of("churn live --commits 1 --batch {backlog} --keys 400")
+    set_disk_fault(:ok)
+    expect running.wait_for_exit(1h) == 0 and chunk_sizes(running.stdout()) == sizes
+
+    _ = output_of("capture live copy")
+    expect run_command("export copy").stdout == output_of("dump live")
   })
 }
 

@@ -5,11 +5,18 @@ pub type ChunkSize = Int where 1 <= it, "must be 1 or more"
 
 pub data Bounds { least: ChunkSize, most: ChunkSize } where least <= most
 
-// A copy starts small. A run that resumes one goes on from its saved size, within the run's bounds.
-pub fn Bounds.size_to_use(self, saved: ChunkSize?) -> ChunkSize {
-  claim @least <= result <= @most
+// Whether a copy has fallen behind, if it has that many entries still to seal as a chunk begins.
+pub fn is_far_behind(backlog: Int) -> Bool { backlog >= 10_000 }
 
-  (saved else @least).clamp(@least, @most)
+// A copy starts small. A run that resumes one goes on from its saved size, within the run's bounds.
+// But each chunk has to seal all that came in during the one before, so a copy that's behind takes
+// as few as it can, whatever collides.
+pub fn Bounds.size_to_use(self, saved: ChunkSize?, is_behind: Bool) -> ChunkSize {
+  claim @least <= result <= @most
+  claim if is_behind { result == @most }
+  claim if not is_behind and saved is some(size) and @least <= size <= @most { result == size }
+
+  if is_behind { @most } else { (saved else @least).clamp(@least, @most) }
 }
 
 // Halves the size if over 10% of a chunk collided, and doubles it if no more than 2% of a full one
