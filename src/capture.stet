@@ -1,9 +1,10 @@
 // The engine, which weaves chunks of the source's table into its log, and seals the result.
 import cli
+import error
 import io
 import tasks
-import ./change_log { ChangeLog, reads_back_as }
-import ./chunks
+import ./change_log { BatchReader, ChangeLog, reads_back_as }
+import ./chunks { Chunk }
 import ./entries { Cursor, Entry, Span }
 import ./keys { AssetKey, KeyRange }
 import ./live_table { LiveTable }
@@ -192,9 +193,9 @@ fn Engine.copy_chunk(edit self, wanted: KeyRange) {
     if succeeds and reads_back_as(log) and (old self).reads_from(log) { @reads_from(log) }
   }
 
-  // What's woven is the range that was read, and the only chunk that's sealed is the woven one.
-  claim before segments.woven(_, _, chunk) {
-    last LiveTable.read_chunk returned found and found.range == chunk.range
+  // What's woven is the chunk that was read, and the only chunk that's sealed is the woven one.
+  claim before seal_chunk(_, _, _, chunk) {
+    last LiveTable.read_chunk returned found and identical(found, chunk)
   }
 
   claim before SegmentFiles.append(_, segment) {
@@ -218,28 +219,78 @@ fn Engine.copy_chunk(edit self, wanted: KeyRange) {
   if not is_behind { @table.refresh(@log) }
 
   low = @log.append([:low_marker])
-  var chunk = @table.read_chunk(@log, wanted, size)
+  chunk = @table.read_chunk(@log, wanted, size)
   if @options.row_time > 0s { _ = tasks.sleep(@options.row_time * chunk.rows.size) }
   high = @log.append([:high_marker])
   @table.check_read_between(@log, low, high)
 
-  // If the log since the last segment is long, only its last piece is sealed with the chunk.
+  // A new copy needs none of the log before its first marker.
+  reader = @log.reader(if has_begun { cursor } else { low }, high)
   (range, rows_read) = (chunk.range, chunk.rows.size)
-  start = if has_begun { cursor } else { low }  // A new copy needs none of the log before this.
-  var reader = @log.reader(start, high), collided = Set<AssetKey>()
-  loop {
-    span = reader.next_piece()
-    collided.extend(chunks.collisions_in(range, span.entries_after(low.position)))
-    if reader.is_done() {
-      var segment = segments.woven(span, low.position, chunk)
-      segment.next_chunk_size = bounds.next_size(size, rows_read, collided.size)
-      @files.append(segment)
-      break
-    }
+  collisions = seal_chunk(edit @files, reader, low.position, chunk, bounds, size)
+  Console.print(chunk_line(range, rows_read, collisions))
+}
 
-    chunk.weave(span.entries_after(low.position))
-    @files.append(Segment { span, news: :nothing })
+// Seals the log up to the chunk's high marker, where the reader ends, and the chunk with the last
+// piece of that. Returns how many of its keys collided.
+fn seal_chunk(
+  edit files: SegmentFiles,
+  take reader: BatchReader,
+  low: Size,
+  take chunk: Chunk,
+  bounds: Bounds,
+  size: ChunkSize,
+) -> Size {
+  spec high = (old reader).to
+  claim before SegmentFiles.append(_, segment) {
+    every log: List<Entry> {
+      if reads_back_as(log)
+          and segment.span.from.position <= log.size
+          and (high.position > log.size or (old chunk).was_read_between(log, low, high.position)) {
+        segment.is_true_to(log)
+      }
+    }
   }
 
-  Console.print("chunk {range}: {rows_read} read, {collided.size} collided")
+  claim before segments.woven(span, marker, woven) {
+    marker == low and span.to == high and woven.range == (old chunk).range
+  }
+
+  claim if succeeds { not files.replica.pending.has((old chunk).range.first) }
+
+  if reader.at.position > low {
+    fail error.other("the source's history changed while a chunk was being read")
+  }
+
+  spec as_read = chunk
+  rows_read = chunk.rows.size
+  var collided = Set<AssetKey>()
+  loop {
+    invariant reader.to == high and chunk.range == as_read.range
+    invariant every log: List<Entry> {
+      if reads_back_as(log)
+          and reader.at.position <= high.position <= log.size
+          and as_read.was_read_between(log, low, high.position) {
+        chunk.was_read_between(log, max(low, reader.at.position), high.position)
+      }
+    }
+
+    span = reader.next_piece()
+    collided.extend(chunks.collisions_in(chunk.range, span.entries_after(low)))
+    if reader.is_done() {
+      var segment = segments.woven(span, low, chunk)
+      segment.next_chunk_size = bounds.next_size(size, rows_read, collided.size)
+      files.append(segment)
+      return collided.size
+    }
+
+    segments.weave_piece(edit chunk, span, low)
+    files.append(Segment { span, news: :nothing })
+  }
+}
+
+fn chunk_line(range: KeyRange, rows_read: Size, collisions: Size) -> Text {
+  claim not result.starts_with("ready")
+
+  "chunk {range}: {rows_read} read, {collisions} collided"
 }

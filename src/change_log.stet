@@ -97,6 +97,8 @@ pub fn ChangeLog.append(self, take entries: List<Entry>) -> Cursor {
     durable
       and (ChangeLog.replace_with_copy returned some(_)
         or (io.Appender.add returned _
+          and (after ChangeLog.find_end returned _ { io.Appender.add returned _ })
+          and (after ChangeLog.write_in_place returned _ { io.Appender.add returned _ })
           and after io.Appender.add returned _ { io.Appender.sync returned _ }))
   }
 
@@ -123,8 +125,8 @@ pub fn ChangeLog.append(self, take entries: List<Entry>) -> Cursor {
   claim before ChangeLog.head(_) { ChangeLog.take_turn returned _ }
   claim if succeeds {
     io.save returned _
-      and last read_frame(_, at, _) returned none
-      and result.position == at.position + entries.size
+      and last ChangeLog.find_end returned (start, _)
+      and result.position == start.position + entries.size
   }
 
   // The cursor that the writer gets is the head that was saved.
@@ -171,7 +173,9 @@ pub fn ChangeLog.append(self, take entries: List<Entry>) -> Cursor {
 
 // Makes the log end with the last sound frame that follows on from the head, including any that an
 // interrupted write has left only in the tail. Returns that end, and the number of those frames.
-fn ChangeLog.find_end(self, edit appender: io.Appender, head: Cursor) -> (Cursor, Int) {
+fn ChangeLog.find_end(self, edit appender: io.Appender, head: Cursor) -> (Cursor, Size) {
+  claim if succeeds { last read_frame(_, at, _) returned none and result.0 == at }
+
   io.remove("{@folder}/log.new", durable: false)  // One that was left behind may fill the disk.
   found = cut_unsound_end(edit appender, head)
   tail = @open_tail() else return found
@@ -179,7 +183,7 @@ fn ChangeLog.find_end(self, edit appender: io.Appender, head: Cursor) -> (Cursor
   cut_unsound_end(edit appender, head)
 }
 
-fn cut_unsound_end(edit appender: io.Appender, head: Cursor) -> (Cursor, Int) {
+fn cut_unsound_end(edit appender: io.Appender, head: Cursor) -> (Cursor, Size) {
   (end, count) = pass_sound_frames(appender.file, head, appender.size)
   appender.cut_to(end.offset)
   (end, count)
@@ -194,7 +198,9 @@ fn ChangeLog.replace_with_copy(
   end: Cursor,
   frame: [u8],
 ) -> io.File? {
-  claim if succeeds and result is not none { ChangeLog.save_as returned _ }
+  claim if succeeds and result is not none {
+    ChangeLog.save_as returned _ and last io.File.add(_, added) returned _ and added == frame
+  }
 
   @save_as("{@folder}/log", file => {
     log.read_with(piece => file.add(piece))
@@ -283,8 +289,8 @@ fn ChangeLog.save_as(self, path: Path, fill: fn(io.File) fails io.Error) -> io.F
 }
 
 // Returns where the run of sound frames that follows on from the head ends, and how many it has.
-fn pass_sound_frames(file: io.File, head: Cursor, limit: Size) -> (Cursor, Int) {
-  var at = head, count = 0
+fn pass_sound_frames(file: io.File, head: Cursor, limit: Size) -> (Cursor, Size) {
+  var at = head, count: Size = 0
   while read_frame(file, at, limit) is some((_, end)) {
     invariant at.offset >= head.offset and is_reached_from(head, at)
 
@@ -348,6 +354,7 @@ pub fn ChangeLog.reader(self, from: Cursor, to: Cursor) -> BatchReader {
 
 pub fn BatchReader.next(edit self) -> List<Entry>? {
   claim @to == old @to
+  claim if succeeds and result is some(batch) { @at.position == old @at.position + batch.size }
   claim if succeeds and result is none { @at == old @at and @at == @to }
   claim every log: List<Entry> {
     if succeeds and result is some(batch) and reads_back_as(log) {
@@ -368,16 +375,22 @@ const piece_bytes = 4 << 20
 pub fn BatchReader.next_piece(edit self) -> Span {
   claim @to == old @to
   claim if succeeds { result.from == old @at and result.to == @at }
+  claim if succeeds {
+    result.to.position == result.from.position + result.entries.size
+  }
+
   claim every log: List<Entry> {
-    if succeeds and reads_back_as(log) and old @at.position <= log.size { result.is_part_of(log) }
+    if succeeds and reads_back_as(log) and (old @at != @to or old @at.position <= log.size) {
+      result.is_part_of(log)
+    }
   }
 
   from = @at
   var entries = List<Entry>()
   while @at.offset - from.offset < piece_bytes and take @next() is some(batch) {
-    invariant @to == old @to
+    invariant @to == old @to and @at.position == from.position + entries.size
     invariant every log: List<Entry> {
-      if reads_back_as(log) and from.position <= log.size {
+      if reads_back_as(log) and (@at != from or from.position <= log.size) {
         Span { from, to: @at, entries }.is_part_of(log)
       }
     }

@@ -49,6 +49,19 @@ pub proof fn replay_catches_up(log: [Entry], low: Int, moment: Int, high: Int, k
   }
 }
 
+// And this is why it can be done in pieces. If the entries stop short of the row's moment, they
+// leave it as it was then, or as it was where they stop.
+pub proof fn replay_goes_part_way(log: [Entry], low: Int, stop: Int, moment: Int, key: AssetKey) {
+  require 0 <= low <= stop <= moment <= log.size
+
+  spec row = row_after(source_row(log, moment, key), key, log[low..stop])
+  claim row == source_row(log, moment, key) or row == source_row(log, stop, key)
+
+  decreases stop
+
+  if stop > low { replay_goes_part_way(log, low, stop - 1, moment, key) }
+}
+
 proof fn replay_changes_nothing(log: [Entry], low: Int, high: Int, key: AssetKey) {
   require 0 <= low <= high <= log.size
   claim row_after(source_row(log, high, key), key, log[low..high]) == source_row(log, high, key)
