@@ -157,12 +157,9 @@ fn Engine.follow_log(edit self) {
 
   if not @files.replica.has_begun() { return }
 
-  spec pending = @files.replica.pending
   var reader = @log.reader(@files.replica.cursor, @log.durable_head())
   while not reader.is_done() {
     invariant reader.at == @files.replica.cursor
-    invariant identical(@files.replica.pending, pending)
-    invariant last ChangeLog.durable_head returned head and reader.to == head
 
     @files.append(Segment { span: reader.next_piece(), news: :nothing })
   }

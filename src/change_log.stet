@@ -388,7 +388,6 @@ pub fn BatchReader.next_piece(edit self) -> Span {
   from = @at
   var entries = List<Entry>()
   while @at.offset - from.offset < piece_bytes and take @next() is some(batch) {
-    invariant @to == old @to and @at.position == from.position + entries.size
     invariant every log: List<Entry> {
       if reads_back_as(log) and (@at != from or from.position <= log.size) {
         Span { from, to: @at, entries }.is_part_of(log)

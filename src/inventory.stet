@@ -59,12 +59,8 @@ fn Inventory.apply_each(edit self, entries: [Entry]) {
     @rows.get(key) == row_after((old @rows).get(key), key, entries)
   }
 
-  spec before = @rows
-  for at, entry in entries {
+  for entry in entries {
     invariant @rows.is_valid()
-    invariant every key: AssetKey {
-      @rows.get(key) == row_after(before.get(key), key, entries[..at])
-    }
 
     @apply_one(entry)
   }

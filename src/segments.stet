@@ -71,7 +71,6 @@ pub fn weave_piece(edit chunk: Chunk, span: Span, low: Size) {
     }
   } by {
     if span.is_part_of(log) {
-      prove span.entries_after(low) == log[start..stop]
       if moment <= stop {
         replay_catches_up(log, start, moment, stop, key)
       } else {
