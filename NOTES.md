@@ -1,5 +1,10 @@
 # Notes
 
+## Open question
+- Rule 8 forbids cutting off a sound commit, and a nearly full disk has to take writes. The only way to
+  do the second safely is to cut such commits from `log` for a moment, while `log.tail` holds them. That's
+  taken to keep the rule. If the owner reads it more strictly, such a write has to be refused instead.
+
 ## Rules that must always hold
 1. A row from a chunk never overrides a newer change.
 2. A row from a chunk never revives a deleted row.
