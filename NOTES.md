@@ -1,98 +1,100 @@
 # Notes
 
-## Open question
-- Rule 8 forbids cutting off a sound commit, and a nearly full disk has to take writes. The only way to
-  do the second safely is to cut such commits from `log` for a moment, while `log.tail` holds them. That's
-  taken to keep the rule. If the owner reads it more strictly, such a write has to be refused instead.
-
 ## Rules that must always hold
 1. A row from a chunk never overrides a newer change.
 2. A row from a chunk never revives a deleted row.
-3. The copy is called ready only when every key range is covered. That goes for every command's output.
-4. A ready copy equals the source exactly, at the log position that it states, also when commits are
-   recovered while a chunk is open, and after any mix of captures, recopies, damage and compactions.
+3. No command's output calls a copy ready unless every key range is covered.
+4. A ready copy equals the source exactly, at the log position that it states, after any mix of
+   captures, recopies, recovered commits, damage and compactions.
 5. A kill or a power cut loses no acknowledged change and no sealed work, and the next run carries on.
-6. A sealed segment is never changed, and only compaction removes one. A damaged one is never believed.
-   Nor is one that's from another copy, or that neither follows on from those before it nor replaces them.
-7. The source takes writes all the while it's being copied, however the terminal suspends the capture,
-   or any other command that writes to it. Only `kill -STOP` is excepted. A capture never pauses the
-   source to catch up.
+6. A sealed segment is never changed. Only a compaction removes one, and only once a sound one that
+   replaces it is safely on disk. A segment is never believed if it's damaged, if it's from another
+   copy, or if it neither follows on from those before it nor replaces them.
+7. The source takes writes all the while it's being copied, however far behind the capture is, and
+   however the terminal suspends any command that writes to it. Only `kill -STOP` is excepted.
 8. No command cuts off a whole, sound commit that follows on from the head. One that a recovery is
    writing afresh is still the source's, and is safely on disk in `log.tail` until it's back in `log`.
 9. Compaction never changes a copy's rows, position or readiness, as any reader sees them, even if
    it's interrupted. It never makes a reader wait, fail or report a loss, and never writes to the source.
-10. A segment is removed only once a sound one that replaces it is safely on disk.
-11. `export --keys` prints exactly the source's rows in that range, at the position that it states. It
+10. `export --keys` prints exactly the source's rows in that range, at the position that it states. It
     prints nothing while any key in the range is still to be copied, and no other key holds it up.
-12. A capture's memory doesn't grow with its backlog.
+11. A capture's memory doesn't grow with its backlog.
 
 ## Other rules that a user would notice
+### Writing to the source
 - A key is an asset number, a whole number from 0 to 2^63 - 1, and a row has a name, a location and a
-  status, which may be any text.
+  status, which may be any UTF-8 text. Other text is refused.
 - A put replaces the whole row. Deleting a key that has no row succeeds, and is logged.
-- Text that isn't UTF-8 is refused, by `put` as by `load`. A load ignores columns that it doesn't know.
-- `churn` holds a whole batch in memory, so a `--batch` over 1,000,000 is a wrong command line.
-- A load is one commit, so one bad row loads nothing. If a key is repeated, its last row wins.
-- A write that reports a disk error may still have been committed, or may be recovered later. Repeating
-  it gives the same rows, though the log may then have it twice.
+- A load is one commit, so one bad row loads nothing. If a key is repeated, its last row wins. A load
+  ignores columns that it doesn't know.
+- `init` can be repeated until the source's first commit.
+- A writer may wait for a marker's commit, as for any other. It never waits while a chunk is read or sealed.
+- A writer that has waited ten seconds gives up its place to say so, once, and then lines up again.
+- Repeating a write that reported an error gives the same rows, though the log may then have it twice.
+- Damage to the source's own files is reported, and never repaired, and a damaged source takes no writes.
+  But a capture with no range to copy only reads the log from its own position, and `churn` only checks
+  the whole log as it starts.
+
+### Recoveries and restores
 - A write that's refused for want of room to recover earlier commits adds nothing to the log.
 - A write fails, and can be repeated, if the system forgets an unsynced commit while it's recovering it.
 - The "recovered" line counts commits, including markers and empty loads. It's only printed once the
   commit that goes after them has succeeded.
 - Between the return of an old `head` and the next write or marker, a capture or a follower that has
-  gone past that head fails, and may call the log damaged. After that write, a new run carries on.
-- A writer may wait for a marker's commit, as for any other. It never waits while a chunk is read or sealed.
-- A writer that has waited ten seconds gives up its place to say so, once, and then lines up again.
-- A suspended capture or recopy still holds up other runs on the same copy, unless it's between rounds.
+  gone past that head fails, and may call the log damaged.
+- A source that's been restored to before a copy's position is refused, and needs a new copy, or one
+  that's been restored too.
+- A capture fails if a restore takes back what its open chunk read. The next one reads that again.
+
+### Capturing
+- A copy is "ready" as of its own position, however far the source has moved on since.
+- `status` exits with 0 whether or not the copy is ready. So does a capture that `--chunks` stops.
+- With `--follow`, `--chunks` is the limit for each round.
+- One run at a time writes a copy, and the others wait, even if it's suspended. A follower lets them in
+  during its pauses.
+- A capture or a compaction fails if its copy is removed or replaced during its turn.
+- A copy may share the source's folder, but its segments/ can't be that folder.
 - A capture is behind if 10,000 entries or more are still to be sealed as it begins a chunk, so never at
   a new copy's first. Once it has caught up, the usual rule goes on from the size that it has reached.
 - A chunk that a long backlog came during is sealed after it, in the last of several segments.
-- A copy is "ready" as of its own position, however far the source has moved on since.
-- A copy isn't ready while a suspect range is being recopied.
+- A follower prints the copy's state when that changes, and its losses too when they do.
+- A recopy that can't read its source leaves the copy as it was, and doesn't mark the range as suspect.
+
+### Exporting
 - A key that's still to be copied holds up `export --keys` even if it has no row. The refusal lists all
   of `status`'s ranges that reach into the one asked for, cut down to it. Those that touch aren't joined.
 - `export --keys` says nothing of lost segments, once later chunks cover its range.
+- CSV cells are written exactly, so a spreadsheet may take one that starts with = for a formula.
+
+### Lost segments
+- A damaged or stray segment stays where it is, and is still reported after the copy has been made good,
+  until the copy is compacted.
 - If a copy's newest segments are removed, it goes back to its earlier position, with no warning. A
   range that they marked as suspect is trusted again.
 - A segment that can't be read at all fails every command on its copy, until it's removed, unless a
   compacted one has replaced it. The message names its file.
-- Segments belong with their copy.id, so back up and restore a copy's whole folder.
-- A capture or a compaction fails if its copy is removed or replaced during its turn.
-- A copy may share the source's folder, but its segments/ can't be that folder.
-- `status` exits with 0 whether or not the copy is ready. So does a capture that `--chunks` stops.
-- With `--follow`, `--chunks` is the limit for each round.
-- One run at a time writes a copy, and the others wait. A follower lets them in during its pauses.
-- A follower prints the copy's state when that changes, and its losses too when they do.
 - A follower doesn't read its old segments again, unless their sizes or times change, or it's about to
   compact them. So it can say "ready" of a copy that has decayed, though `status` and `export` don't.
-- A damaged or stray segment stays where it is, and is still reported after the copy has been made good,
-  until the copy is compacted.
-- A compacted segment replaces every segment with a lower number, whatever that holds. But it's out of
-  order under any number but its own, or if the segment just before it is sound, has the same id, and
-  ends elsewhere in the source's history. That one needn't be believed itself.
-- The segments that followed such a disputed one are out of order too, up to the next compacted one.
-- A capture or a recopy makes that copy good if the source has the history of either. If it has only
-  the compacted one's, the copy starts again from position 0, and `verify` refuses it until then.
+- Segments belong with their copy.id, so back up and restore a copy's whole folder.
+- No run writes a new copy.id for a copy whose file is missing or damaged. If such a copy loses every
+  segment that had its id, its repair picks a new one. Putting back a segment from before that repair,
+  even a replaced one, then leaves the copy not ready until the next capture.
+- A build from before segments had ids takes the newer ones for damaged, so don't run both on one copy.
+  A build from before compaction does the same with a compacted segment.
+
+### Compacting
 - `compact` and `--compact-at` count segments' files, including damaged, stray and replaced ones, and
-  not missing ones. A folder is never counted or removed, whatever it's called.
-  The count is printed with commas, as rows are: `compacted 4,893 segments`.
+  not missing ones. A folder is never counted or removed, whatever it's called. The count is printed
+  with commas, as rows are: `compacted 4,893 segments`.
+- Nothing is compacted if the copy's state can't be printed first, or if a stray file has pushed the
+  copy's segment numbers up to 10^15.
+- A compacted segment replaces every segment with a lower number, whatever that holds. But it's out of
+  order under any number but its own, or if it's *disputed*: the segment just before it is sound, has
+  the same id, and ends elsewhere in the source's history. That one needn't be believed itself.
+- The segments that followed a disputed one are out of order too, up to the next compacted one. A capture
+  or a recopy makes the copy good if the source has either history. If it has only the compacted one's,
+  the copy starts again from position 0, and `verify` refuses it until then.
 - If a compacted segment is lost, the numbers that it replaced are reported as missing too. If it was
   the only one and is removed, the copy starts again at segment 1, with no warning. Putting it back then
   replaces those new segments that have lower numbers, and can take the copy back to its position,
   unless the one just before it is there to dispute it.
-- A compaction never writes a new id for a copy whose copy.id is missing or damaged. If such a copy loses
-  every segment that had its id, its repair picks a new one. Putting back a segment from before that
-  repair, even a replaced one, then leaves the copy not ready until the next capture.
-- Nothing is compacted if the copy's state can't be printed first.
-- A compaction is refused if a stray file has pushed the copy's segment numbers up to 10^15.
-- A source that's been restored to before a copy's position is refused, and needs a new copy, or one
-  that's been restored too.
-- A capture fails if a restore takes back what its open chunk read. The next one reads that again.
-- A damaged source takes no writes.
-- Damage to the source's own files is reported, and never repaired. But a capture with no range to copy
-  only reads the log from its own position, and `churn` only checks the whole log as it starts.
-- `init` can be repeated until the source's first commit.
-- A recopy that can't read its source leaves the copy as it was, and doesn't mark the range as suspect.
-- A build from before segments had ids takes the newer ones for damaged, so don't run both on one copy.
-  A build from before compaction does the same with a compacted segment.
-- CSV cells are written exactly, so a spreadsheet may take one that starts with = for a formula.
