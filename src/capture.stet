@@ -3,9 +3,10 @@ import cli
 import error
 import io
 import tasks
-import ./change_log { BatchReader, ChangeLog, reads_back_as }
+import ./change_log { BatchReader, ChangeLog }
 import ./chunks { Chunk }
 import ./entries { Cursor, Entry, Span }
+import ./frames { reads_back_as }
 import ./keys { AssetKey, KeyRange }
 import ./live_table { LiveTable }
 import ./pacing { Bounds, ChunkSize }

@@ -1,10 +1,9 @@
 // The source's change log, which is two files in the source's folder.
 //
-// `log` is a run of frames, one for each batch: an 8-byte length, the batch, and the CRC-64 of
-// every length and batch so far. `head` is a sealed cursor that says where the committed frames
-// end. Replacing `head` is what commits a batch. So readers need no lock, and a bad frame before
-// the head is damage. Sound frames beyond it are left by a write that failed, or by putting back an
-// old head. The files can't tell which, so the next write keeps them.
+// `log` is a run of frames (frames.stet). `head` is a sealed cursor that says where the committed
+// frames end. Replacing `head` is what commits a batch. So readers need no lock, and a bad frame
+// before the head is damage. Sound frames beyond it are left by a write that failed, or by putting
+// back an old head. The files can't tell which, so the next write keeps them.
 //
 // While it does that, there may be two more files. `log.new` is unfinished, and means nothing.
 // `log.tail` is an 8-byte offset, and then a spare copy of the log's frames from there on.
@@ -13,22 +12,12 @@ import crc
 import error
 import io
 import ./ctrl_z
-import ./entries { Batch, Cursor, Entry, Span }
+import ./entries { Cursor, Entry, Span }
+import ./frames { Frame, ends_a_frame, is_sound_up_to, read_frame, reads_back_as }
 import ./inventory { Inventory }
 import ./seal
 
 pub type ChangeLog { folder: Path }
-
-// This is all that the proofs assume of the source's files: each frame that has passed its checksum
-// so far held the entries that `log` has at that place.
-pub spec fn reads_back_as(log: [Entry]) -> Bool {
-  every read_frame(_, at, _) returned frame {
-    if frame is some((batch, _)) {
-      end = at.position + batch.entries.size
-      end <= log.size and batch.entries == log[at.position..end]
-    }
-  }
-}
 
 // Does nothing to a source that has never had a commit, so an init that failed can be repeated.
 pub fn create(folder: Path) {
@@ -134,30 +123,28 @@ pub fn ChangeLog.append(self, take entries: List<Entry>) -> Cursor {
     last io.save(_, sealed, _) returned _ and sealed == seal.close(bytes.encode(result))
   }
 
-  count = entries.size
-  payload = bytes.encode(Batch { entries })
-  var frame = List<u8>()
-  frame.put_le64(u64(payload.size))
-  frame.extend(payload)
-
+  var frame = Frame.new(entries)
   (committed, recovered) = @in_turn((edit appender) => {
     head = @head()
     if not ends_a_frame(appender.file, head) { fail damaged("{@folder}/log") }
     (start, kept) = @find_end(edit appender, head)
-    checksum = crc.crc64(start.checksum, frame)
-    frame.put_le64(checksum)
+    end = frame.place_at(start)
 
     // A frame beyond the head may be one whose sync failed. It still reads back, but no later sync
     // saves it, even if it's written over. So it has to go into space that's new.
-    new_log = if kept > 0 { @replace_with_copy(appender.file, head, start, frame) } else { none }
+    new_log = if kept > 0 {
+      @replace_with_copy(appender.file, head, start, frame.bytes)
+    } else {
+      none
+    }
+
     if kept > 0 and new_log is none { @write_in_place(edit appender, head, start) }
     if io.exists("{@folder}/log.tail") { io.remove("{@folder}/log.tail") }
     if new_log is none {
-      appender.add(frame)
+      appender.add(frame.bytes)
       appender.sync()
     }
 
-    end = Cursor { position: start.position + count, offset: start.offset + frame.size, checksum }
     io.save("{@folder}/head", seal.close(bytes.encode(end)))
     (end, kept)
   })
@@ -424,53 +411,6 @@ pub fn ChangeLog.inventory_at(self, position: Size) -> Inventory {
   }
 
   inventory
-}
-
-// Returns none unless there's a sound frame at the cursor that ends by `limit`.
-fn read_frame(file: io.File, at: Cursor, limit: Size) -> (Batch, Cursor)? {
-  header = try file.read_exact(at.offset, 8)
-  length = try Size.of(try header.le64(0))
-  if length > limit - at.offset - 16 { return none }
-
-  body = try file.read_exact(at.offset + 8, length + 8)
-  checksum = crc.crc64(crc.crc64(at.checksum, header), body[..length])
-  if body.le64(length) != checksum { return none }
-
-  batch = try bytes.try_decode<Batch>(body[..length])
-  position = at.position + batch.entries.size
-  (batch, Cursor { position, offset: at.offset + length + 16, checksum })
-}
-
-// Checks what `read_frame` does of each frame's length and checksum. It's many times faster, since
-// it neither decodes a batch nor holds a whole one in memory.
-fn is_sound_up_to(file: io.File, head: Cursor) -> Bool {
-  var input = file.reader(max_bytes: head.offset), checksum: u64 = 0
-  while input.position() < head.offset {
-    _ = input.fill(8)
-    length = input.buffered().le64(0) else return false
-    if length > u64(head.offset) { return false }
-
-    var left = Int(length) + 8
-    while left > 0 {
-      piece = min(input.fill(1), left)
-      if piece == 0 { return false }
-      checksum = crc.crc64(checksum, input.buffered()[..piece])
-      input.skip(piece)
-      left -= piece
-    }
-
-    _ = input.fill(8)
-    if input.buffered().le64(0) != checksum { return false }
-    input.skip(8)
-  }
-
-  checksum == head.checksum
-}
-
-fn ends_a_frame(file: io.File, cursor: Cursor) -> Bool {
-  if cursor.offset < 8 { return cursor == Cursor {} }
-  trailer = file.read_exact(cursor.offset - 8, 8) else return false
-  trailer.le64(0) == cursor.checksum
 }
 
 fn damaged(path: Path) -> error.Error { error.other("{path} is damaged") }

@@ -4,8 +4,9 @@ import io
 import system
 import tasks
 import ./capture { Engine }
-import ./change_log { ChangeLog, reads_back_as }
+import ./change_log { ChangeLog }
 import ./entries { Entry }
+import ./frames { reads_back_as }
 import ./keys { AssetKey, KeyRange, all_keys }
 import ./segment_files { SegmentFiles }
 import ./sheets

@@ -1,8 +1,9 @@
 // The built-in source's live table, which is its change log replayed in memory.
 import error
-import ./change_log { ChangeLog, reads_back_as }
+import ./change_log { ChangeLog }
 import ./chunks { Chunk }
 import ./entries { Cursor, Entry }
+import ./frames { reads_back_as }
 import ./inventory { Inventory }
 import ./keys { KeyRange }
 

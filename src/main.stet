@@ -8,6 +8,7 @@ import ./copy_commands
 import ./copy_ids
 import ./ctrl_z
 import ./entries { Entry }
+import ./frames
 import ./keys { AssetKey, KeyRange }
 import ./segment_files { SegmentFiles }
 import ./sheets
@@ -86,7 +87,7 @@ claim never uses SegmentFiles.seal_next except [SegmentFiles.append, SegmentFile
 
 claim before SegmentFiles.append(_, segment) {
   every log: List<Entry> {
-    if change_log.reads_back_as(log) and segment.span.from.position <= log.size {
+    if frames.reads_back_as(log) and segment.span.from.position <= log.size {
       segment.is_true_to(log)
     }
   }

@@ -4,13 +4,14 @@ import io
 import system
 import ./change_log
 import ./entries { Cursor, Entry, Item }
+import ./frames
 import ./keys { AssetKey }
 import ./sheets
 
 pub fn commit(source: Path, take entries: List<Entry>) {
   // A write is only acknowledged once it's committed to a sound log, and at the position it got.
   claim before Console.print(line) {
-    change_log.is_sound_up_to returned true
+    frames.is_sound_up_to returned true
       and last change_log.ChangeLog.append(_, written) returned end
       and written == old entries
       and line == "committed at position {end.position}"
