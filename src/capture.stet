@@ -3,12 +3,13 @@ import cli
 import error
 import io
 import tasks
-import ./change_log { BatchReader, ChangeLog }
+import ./change_log { ChangeLog }
 import ./chunks { Chunk }
 import ./entries { Cursor, Entry, Span }
 import ./frames { reads_back_as }
 import ./keys { AssetKey, KeyRange }
 import ./live_table { LiveTable }
+import ./log_reader { BatchReader }
 import ./pacing { Bounds, ChunkSize }
 import ./segment_files { SegmentFiles }
 import ./segments { Segment }

@@ -1,56 +1,62 @@
-// The source's change log, which is two files in the source's folder.
+// The source's change log.
 //
-// `log` is a run of frames (frames.stet). `head` is a sealed cursor that says where the committed
-// frames end. Replacing `head` is what commits a batch. So readers need no lock, and a bad frame
-// before the head is damage. Sound frames beyond it are left by a write that failed, or by putting
-// back an old head. The files can't tell which, so the next write keeps them.
-//
-// While it does that, there may be two more files. `log.new` is unfinished, and means nothing.
-// `log.tail` is an 8-byte offset, and then a spare copy of the log's frames from there on.
+// Replacing the file `head` is what commits a frame in `log`. So readers need no lock, and a bad
+// frame before the head is damage. Sound frames beyond it are left by a write that failed, or by
+// putting back an old head. The files can't tell which, so the next write keeps them.
 import bytes
 import crc
 import error
 import io
-import ./ctrl_z
-import ./entries { Cursor, Entry, Span }
+import ./entries { Cursor, Entry }
 import ./frames { Frame, ends_a_frame, is_sound_up_to, read_frame, reads_back_as }
 import ./inventory { Inventory }
+import ./log_reader { BatchReader }
+import ./log_turns { in_turn }
 import ./seal
+import ./source_folder { SourceFolder, damaged }
 
-pub type ChangeLog { folder: Path }
+pub type ChangeLog { folder: SourceFolder }
 
 // Does nothing to a source that has never had a commit, so an init that failed can be repeated.
-pub fn create(folder: Path) {
-  // A head that outlives its log is the only sign that there were ever any rows.
-  has_commits = io.exists("{folder}/head") and ChangeLog { folder }.head() != Cursor {}
-  if has_commits and (io.stat("{folder}/log")?.size else 0) == 0 { fail damaged("{folder}/log") }
+pub fn create(path: Path) {
+  folder = SourceFolder { path }
+  log = ChangeLog { folder }
 
-  io.make_folders(folder)
-  ChangeLog { folder }.in_turn(appender => {
-    if appender.size > 0 { fail error.other("{folder} already has a change log") }
-    io.save("{folder}/head", seal.close(bytes.encode(Cursor {})))
+  // A head that outlives its log is the only sign that there were ever any rows.
+  has_commits = io.exists(folder.head()) and log.head() != Cursor {}
+  if has_commits and (io.stat(folder.log())?.size else 0) == 0 { fail damaged(folder.log()) }
+
+  io.make_folders(path)
+  in_turn(folder, appender => {
+    if appender.size > 0 { fail error.other("{path} already has a change log") }
+    log.save_head(Cursor {})
   })
 }
 
-pub fn open(folder: Path) -> ChangeLog {
-  if not io.exists("{folder}/head") { fail error.other("{folder} isn't a source") }
+pub fn open(path: Path) -> ChangeLog {
+  folder = SourceFolder { path }
+  if not io.exists(folder.head()) { fail error.other("{path} isn't a source") }
   ChangeLog { folder }
 }
 
 // A change can only be read back by way of every frame before it, so a writer checks them all
 // first. That takes no lock, and so holds up nobody else.
-pub fn open_to_write(folder: Path) -> ChangeLog {
-  log = open(folder)
+pub fn open_to_write(path: Path) -> ChangeLog {
+  log = open(path)
   head = log.head()
-  if not is_sound_up_to(io.open("{folder}/log"), head) { fail damaged("{folder}/log") }
+  if not is_sound_up_to(io.open(log.folder.log()), head) { fail damaged(log.folder.log()) }
   log
 }
 
 // Where the committed entries end.
 pub fn ChangeLog.head(self) -> Cursor {
-  sealed = io.read("{@folder}/head")
-  contents = seal.open(sealed) else fail damaged("{@folder}/head")
-  bytes.try_decode<Cursor>(contents) else fail damaged("{@folder}/head")
+  sealed = io.read(@folder.head())
+  contents = seal.open(sealed) else fail damaged(@folder.head())
+  bytes.try_decode<Cursor>(contents) else fail damaged(@folder.head())
+}
+
+fn ChangeLog.save_head(self, head: Cursor) {
+  io.save(@folder.head(), seal.close(bytes.encode(head)))
 }
 
 // A head can be seen just before it's durable, and a copy mustn't get ahead of what the source
@@ -58,17 +64,17 @@ pub fn ChangeLog.head(self) -> Cursor {
 pub fn ChangeLog.durable_head(self) -> Cursor {
   claim if succeeds { last ChangeLog.head returned head and result == head }
   claim if succeeds {
-    after ChangeLog.head returned _ { io.sync(path: @folder) returned _ }
+    after ChangeLog.head returned _ { io.sync(path: @folder.path) returned _ }
   }
 
   head = @head()
-  io.sync(@folder)
+  io.sync(@folder.path)
   head
 }
 
 // Whether the cursor is a place in the log's committed history.
 pub fn ChangeLog.has(self, cursor: Cursor) -> Bool {
-  cursor.offset <= @head().offset and ends_a_frame(io.open("{@folder}/log"), cursor)
+  cursor.offset <= @head().offset and ends_a_frame(io.open(@folder.log()), cursor)
 }
 
 // Refuses a copy's cursor if it's from another source, or from history that this one has lost by
@@ -111,7 +117,7 @@ pub fn ChangeLog.append(self, take entries: List<Entry>) -> Cursor {
           and (from.offset, to.offset) == (size, appender.size)))
   }
 
-  claim before ChangeLog.head(_) { ChangeLog.take_turn returned _ }
+  claim before ChangeLog.head(_) { log_turns.take_turn returned _ }
   claim if succeeds {
     io.save returned _
       and last ChangeLog.find_end returned (start, _)
@@ -124,9 +130,9 @@ pub fn ChangeLog.append(self, take entries: List<Entry>) -> Cursor {
   }
 
   var frame = Frame.new(entries)
-  (committed, recovered) = @in_turn((edit appender) => {
+  (committed, recovered) = in_turn(@folder, (edit appender) => {
     head = @head()
-    if not ends_a_frame(appender.file, head) { fail damaged("{@folder}/log") }
+    if not ends_a_frame(appender.file, head) { fail damaged(@folder.log()) }
     (start, kept) = @find_end(edit appender, head)
     end = frame.place_at(start)
 
@@ -139,13 +145,13 @@ pub fn ChangeLog.append(self, take entries: List<Entry>) -> Cursor {
     }
 
     if kept > 0 and new_log is none { @write_in_place(edit appender, head, start) }
-    if io.exists("{@folder}/log.tail") { io.remove("{@folder}/log.tail") }
+    if io.exists(@folder.tail()) { io.remove(@folder.tail()) }
     if new_log is none {
       appender.add(frame.bytes)
       appender.sync()
     }
 
-    io.save("{@folder}/head", seal.close(bytes.encode(end)))
+    @save_head(end)
     (end, kept)
   })
 
@@ -163,7 +169,7 @@ pub fn ChangeLog.append(self, take entries: List<Entry>) -> Cursor {
 fn ChangeLog.find_end(self, edit appender: io.Appender, head: Cursor) -> (Cursor, Size) {
   claim if succeeds { last read_frame(_, at, _) returned none and result.0 == at }
 
-  io.remove("{@folder}/log.new", durable: false)  // One that was left behind may fill the disk.
+  io.remove(@folder.unfinished(), durable: false)  // One that was left behind may fill the disk.
   found = cut_unsound_end(edit appender, head)
   tail = @open_tail() else return found
   tail.add_rest_to(edit appender)
@@ -189,7 +195,7 @@ fn ChangeLog.replace_with_copy(
     ChangeLog.save_as returned _ and last io.File.add(_, added) returned _ and added == frame
   }
 
-  @save_as("{@folder}/log", file => {
+  @save_as(@folder.log(), file => {
     log.read_with(piece => file.add(piece))
     check_still_sound(log, head, end)
     file.add(frame)
@@ -214,7 +220,7 @@ fn ChangeLog.write_in_place(self, edit appender: io.Appender, head: Cursor, end:
 type Tail { file: io.File, offset: Size }
 
 fn ChangeLog.open_tail(self) -> Tail? {
-  file = io.open("{@folder}/log.tail") catch io.Error { reason: :missing, .. } { return none }
+  file = io.open(@folder.tail()) catch io.Error { reason: :missing, .. } { return none }
   header = try file.read_exact(0, 8)
   Tail { offset: try Size.of(try header.le64(0)), file }
 }
@@ -230,17 +236,17 @@ fn ChangeLog.save_tail(self, log: io.File, head: Cursor, end: Cursor) -> Tail {
   if take @open_tail() is some(tail)
       and tail.offset == head.offset
       and checksum_from(tail.file, 8) == checksum_from(log, head.offset) {
-    io.sync(@folder)
+    io.sync(@folder.path)
     return tail
   }
 
-  _ = @save_as("{@folder}/log.tail", file => {
+  _ = @save_as(@folder.tail(), file => {
     file.add(u64(head.offset).le_bytes())
     log.read_with(at: head.offset, piece => file.add(piece))
     check_still_sound(log, head, end)
   })
 
-  Tail { file: io.open("{@folder}/log.tail"), offset: head.offset }
+  Tail { file: io.open(@folder.tail()), offset: head.offset }
 }
 
 fn checksum_from(file: io.File, offset: Size) -> u64 {
@@ -259,9 +265,9 @@ fn ChangeLog.save_as(self, path: Path, fill: fn(io.File) fails io.Error) -> io.F
   claim before io.rename(_, _, durable) { durable and io.File.sync returned _ }
   claim if succeeds { io.rename returned _ }
 
-  unfinished: Path = "{@folder}/log.new"
+  unfinished: Path = @folder.unfinished()
   file = {
-    created = io.create_new(unfinished, "{@folder}/log")
+    created = io.create_new(unfinished, @folder.log())
     created.lock()
     fill(created)
     created.sync()
@@ -293,101 +299,9 @@ spec fn is_reached_from(head: Cursor, at: Cursor) -> Bool {
   at == head or any read_frame returned frame { frame is some((_, end)) and end == at }
 }
 
-// Runs `work` while the other writers wait, so Ctrl-Z can't suspend it. A run that's still waiting
-// for its turn gives up its place at a Ctrl-Z, and lines up again when it's resumed.
-// Printing can block too, so it's only done out of line.
-fn ChangeLog.in_turn<R: Owned, E>(self, work: fn(edit io.Appender) -> R fails E) -> R {
-  _ = Stdout.flush()  // Or a wait would do that. Lost output is reported at the exit.
-  var has_said_so = false
-  loop {
-    // A wait with no limit would print a line by itself.
-    patience = if has_said_so { 24h } else { 10s }
-    var is_late = false
-    finished = ctrl_z.put_off(() => {
-      var appender = ctrl_z.cancels(() => @take_turn(patience)) catch e {
-        if e.reason is not :canceled | :busy { fail e }
-        is_late = e.reason is :busy
-        return none
-      }
-
-      some(work(edit appender))
-    })
-
-    if is_late and not has_said_so {
-      io.print_error("waiting for the lock on {@folder}/log")
-      has_said_so = true
-    }
-
-    return finished else continue
-  }
-}
-
-// Locks aren't fair, so a busy writer could take the log's again before a marker ever got it. The
-// folder's lock is the place next in line: whoever waits holds it, and the busy writer goes behind.
-fn ChangeLog.take_turn(self, patience: Duration) -> io.Appender {
-  claim before io.open_appender(_) { io.lock returned _ }
-
-  _next_in_line = io.lock("{@folder}/", wait: patience)
-  io.open_appender("{@folder}/log", wait: patience)
-}
-
-// Reads the batches between two cursors. `at` is the cursor after the latest one.
-pub type BatchReader { path: Path, file: io.File, pub readonly at: Cursor, pub readonly to: Cursor }
-
 pub fn ChangeLog.reader(self, from: Cursor, to: Cursor) -> BatchReader {
-  path: Path = "{@folder}/log"
-  BatchReader { file: io.open(path), path, at: from, to }
+  BatchReader.new(@folder.log(), from, to)
 }
-
-pub fn BatchReader.next(edit self) -> List<Entry>? {
-  claim @to == old @to
-  claim if succeeds and result is some(batch) { @at.position == old @at.position + batch.size }
-  claim if succeeds and result is none { @at == old @at and @at == @to }
-  claim every log: List<Entry> {
-    if succeeds and result is some(batch) and reads_back_as(log) {
-      old @at.position <= @at.position <= log.size and batch == log[old @at.position..@at.position]
-    }
-  }
-
-  if @at == @to { return none }
-  (batch, end) = read_frame(@file, @at, @to.offset) else fail damaged(@path)
-  @at = end
-  batch.entries
-}
-
-// A long stretch of the log is read in pieces of about this size, so that it's never all in memory.
-const piece_bytes = 4 << 20
-
-// Reads the next piece, which is whole batches. It's only empty if there are none left.
-pub fn BatchReader.next_piece(edit self) -> Span {
-  claim @to == old @to
-  claim if succeeds { result.from == old @at and result.to == @at }
-  claim if succeeds {
-    result.to.position == result.from.position + result.entries.size
-  }
-
-  claim every log: List<Entry> {
-    if succeeds and reads_back_as(log) and (old @at != @to or old @at.position <= log.size) {
-      result.is_part_of(log)
-    }
-  }
-
-  from = @at
-  var entries = List<Entry>()
-  while @at.offset - from.offset < piece_bytes and take @next() is some(batch) {
-    invariant every log: List<Entry> {
-      if reads_back_as(log) and (@at != from or from.position <= log.size) {
-        Span { from, to: @at, entries }.is_part_of(log)
-      }
-    }
-
-    entries.append(batch)
-  }
-
-  Span { from, to: @at, entries }
-}
-
-pub fn BatchReader.is_done(self) -> Bool { @at == @to }
 
 // The source's table as it was after that many entries.
 pub fn ChangeLog.inventory_at(self, position: Size) -> Inventory {
@@ -412,5 +326,3 @@ pub fn ChangeLog.inventory_at(self, position: Size) -> Inventory {
 
   inventory
 }
-
-fn damaged(path: Path) -> error.Error { error.other("{path} is damaged") }

@@ -10,6 +10,7 @@ import ./ctrl_z
 import ./entries { Entry }
 import ./frames
 import ./keys { AssetKey, KeyRange }
+import ./log_turns
 import ./segment_files { SegmentFiles }
 import ./sheets
 import ./source_commands
@@ -71,10 +72,10 @@ claim never uses files except [
 claim never uses SegmentFiles.remove_replaced except [SegmentFiles.compact]
 
 // The source's locks are only taken while Ctrl-Z is being put off. The one other lock is a copy's.
-claim never uses io.open_appender except [change_log.ChangeLog.take_turn]
-claim never uses io.lock except [change_log.ChangeLog.take_turn, segment_files.wait_for_lock]
+claim never uses io.open_appender except [log_turns.take_turn]
+claim never uses io.lock except [log_turns.take_turn, segment_files.wait_for_lock]
 claim never uses io.File.lock except [io.open_appender, io.lock, change_log.ChangeLog.save_as]
-claim before change_log.ChangeLog.take_turn(_) inside ctrl_z.put_off { ctrl_z.suspend never called }
+claim before log_turns.take_turn(_, _) inside ctrl_z.put_off { ctrl_z.suspend never called }
 
 claim before change_log.ChangeLog.save_as(_, _, _) inside ctrl_z.put_off {
   ctrl_z.suspend never called
@@ -113,7 +114,7 @@ claim never uses Log except [
   cli.report,
   io.save_new,
   io.File.lock,
-  change_log.ChangeLog.take_turn,
+  log_turns.take_turn,
   segment_files.wait_for_lock,
 ]
 
