@@ -2,9 +2,9 @@
 //
 // Replacing the file `head` is what commits a frame in `log`. So readers need no lock, and a bad
 // frame before the head is damage. Sound frames beyond it are left by a write that failed, or by
-// putting back an old head. The files can't tell which, so the next write keeps them.
+// putting back an old head. The files can't tell which, so the next write keeps them
+// (recovery.stet).
 import bytes
-import crc
 import error
 import io
 import ./entries { Cursor, Entry }
@@ -12,6 +12,7 @@ import ./frames { Frame, ends_a_frame, is_sound_up_to, read_frame, reads_back_as
 import ./inventory { Inventory }
 import ./log_reader { BatchReader }
 import ./log_turns { in_turn }
+import ./recovery { Kept }
 import ./seal
 import ./source_folder { SourceFolder, damaged }
 
@@ -90,19 +91,19 @@ pub fn ChangeLog.append(self, take entries: List<Entry>) -> Cursor {
   // The head only moves once the frame is durable, in the log or in a copy that has replaced it.
   claim before io.save(_, _, durable) {
     durable
-      and (ChangeLog.replace_with_copy returned some(_)
+      and (recovery.replace_with_copy returned some(_)
         or (io.Appender.add returned _
-          and (after ChangeLog.find_end returned _ { io.Appender.add returned _ })
-          and (after ChangeLog.write_in_place returned _ { io.Appender.add returned _ })
+          and (after recovery.mend_end returned _ { io.Appender.add returned _ })
+          and (after recovery.rewrite_in_place returned _ { io.Appender.add returned _ })
           and after io.Appender.add returned _ { io.Appender.sync returned _ }))
   }
 
   // Nor does it move past frames that were found beyond it, until they've been written afresh.
   claim before io.save(_, _, _) {
-    last ChangeLog.find_end returned (_, kept)
-      and (kept == 0
-        or ChangeLog.replace_with_copy returned some(_)
-        or ChangeLog.write_in_place returned _)
+    last recovery.mend_end returned kept
+      and (kept.count == 0
+        or recovery.replace_with_copy returned some(_)
+        or recovery.rewrite_in_place returned _)
   }
 
   // Nothing before the head is cut off. The cut is made where no sound frame follows on, unless the
@@ -112,16 +113,16 @@ pub fn ChangeLog.append(self, take entries: List<Entry>) -> Cursor {
       and size >= head.offset
       and ((last read_frame(_, at, limit) returned none
           and (at.offset, limit) == (size, appender.size)
-          and is_reached_from(head, at))
-        or (last ChangeLog.save_tail(_, _, from, to) returned _
-          and (from.offset, to.offset) == (size, appender.size)))
+          and recovery.is_reached_from(head, at))
+        or (last recovery.save_tail(_, _, saved) returned _
+          and (saved.head.offset, saved.end.offset) == (size, appender.size)))
   }
 
   claim before ChangeLog.head(_) { log_turns.take_turn returned _ }
   claim if succeeds {
     io.save returned _
-      and last ChangeLog.find_end returned (start, _)
-      and result.position == start.position + entries.size
+      and last recovery.mend_end returned kept
+      and result.position == kept.end.position + entries.size
   }
 
   // The cursor that the writer gets is the head that was saved.
@@ -133,26 +134,16 @@ pub fn ChangeLog.append(self, take entries: List<Entry>) -> Cursor {
   (committed, recovered) = in_turn(@folder, (edit appender) => {
     head = @head()
     if not ends_a_frame(appender.file, head) { fail damaged(@folder.log()) }
-    (start, kept) = @find_end(edit appender, head)
-    end = frame.place_at(start)
 
-    // A frame beyond the head may be one whose sync failed. It still reads back, but no later sync
-    // saves it, even if it's written over. So it has to go into space that's new.
-    new_log = if kept > 0 {
-      @replace_with_copy(appender.file, head, start, frame.bytes)
+    kept = recovery.mend_end(@folder, edit appender, head)
+    end = frame.place_at(kept.end)
+    if kept.count == 0 {
+      @commit(edit appender, frame, end)
     } else {
-      none
+      @recover_and_commit(edit appender, kept, frame, end)
     }
 
-    if kept > 0 and new_log is none { @write_in_place(edit appender, head, start) }
-    if io.exists(@folder.tail()) { io.remove(@folder.tail()) }
-    if new_log is none {
-      appender.add(frame.bytes)
-      appender.sync()
-    }
-
-    @save_head(end)
-    (end, kept)
+    (end, kept.count)
   })
 
   // Printing can block, so it waits until the turn is over.
@@ -164,139 +155,33 @@ pub fn ChangeLog.append(self, take entries: List<Entry>) -> Cursor {
   committed
 }
 
-// Makes the log end with the last sound frame that follows on from the head, including any that an
-// interrupted write has left only in the tail. Returns that end, and the number of those frames.
-fn ChangeLog.find_end(self, edit appender: io.Appender, head: Cursor) -> (Cursor, Size) {
-  claim if succeeds { last read_frame(_, at, _) returned none and result.0 == at }
-
-  io.remove(@folder.unfinished(), durable: false)  // One that was left behind may fill the disk.
-  found = cut_unsound_end(edit appender, head)
-  tail = @open_tail() else return found
-  tail.add_rest_to(edit appender)
-  cut_unsound_end(edit appender, head)
-}
-
-fn cut_unsound_end(edit appender: io.Appender, head: Cursor) -> (Cursor, Size) {
-  (end, count) = pass_sound_frames(appender.file, head, appender.size)
-  appender.cut_to(end.offset)
-  (end, count)
-}
-
-// Moves the log to a new file, with one more frame. Other writers wait until the result is dropped.
-// Returns none if there's no room for that.
-fn ChangeLog.replace_with_copy(
-  self,
-  log: io.File,
-  head: Cursor,
-  end: Cursor,
-  frame: [u8],
-) -> io.File? {
-  claim if succeeds and result is not none {
-    ChangeLog.save_as returned _ and last io.File.add(_, added) returned _ and added == frame
-  }
-
-  @save_as(@folder.log(), file => {
-    log.read_with(piece => file.add(piece))
-    check_still_sound(log, head, end)
-    file.add(frame)
-  }) catch io.Error { reason: :full, .. } {
-    return none
-  }
-}
-
-// Writes the frames beyond the head again, where they are. It only needs room for one copy of them.
-fn ChangeLog.write_in_place(self, edit appender: io.Appender, head: Cursor, end: Cursor) {
-  claim if succeeds {
-    after Tail.add_rest_to returned _ { io.Appender.sync returned _ }
-  }
-
-  tail = @save_tail(appender.file, head, end)
-  appender.cut_to(head.offset)
-  tail.add_rest_to(edit appender)
+// Adds the frame to the log, and moves the head to its end.
+fn ChangeLog.commit(self, edit appender: io.Appender, frame: Frame, end: Cursor) {
+  recovery.discard_tail(@folder)
+  appender.add(frame.bytes)
   appender.sync()
+  @save_head(end)
 }
 
-// The file `log.tail`, whose frames belong at `offset` in the log.
-type Tail { file: io.File, offset: Size }
-
-fn ChangeLog.open_tail(self) -> Tail? {
-  file = io.open(@folder.tail()) catch io.Error { reason: :missing, .. } { return none }
-  header = try file.read_exact(0, 8)
-  Tail { offset: try Size.of(try header.le64(0)), file }
-}
-
-// Adds what it has beyond the log's end.
-fn Tail.add_rest_to(self, edit appender: io.Appender) {
-  present = Size.of(appender.size - @offset) else return
-  @file.read_with(at: 8 + present, piece => appender.add(piece))
-}
-
-fn ChangeLog.save_tail(self, log: io.File, head: Cursor, end: Cursor) -> Tail {
-  // There may be no room for a second one, beside one that an interrupted write has left.
-  if take @open_tail() is some(tail)
-      and tail.offset == head.offset
-      and checksum_from(tail.file, 8) == checksum_from(log, head.offset) {
-    io.sync(@folder.path)
-    return tail
+// Like `commit`, but first writes the kept frames afresh, in whichever way there's room for.
+fn ChangeLog.recover_and_commit(
+  self,
+  edit appender: io.Appender,
+  kept: Kept,
+  frame: Frame,
+  end: Cursor,
+) {
+  new_log_lock = recovery.replace_with_copy(@folder, appender.file, kept, frame.bytes)
+  if new_log_lock is none {
+    recovery.rewrite_in_place(@folder, edit appender, kept)
+    @commit(edit appender, frame, end)
+    return
   }
 
-  _ = @save_as(@folder.tail(), file => {
-    file.add(u64(head.offset).le_bytes())
-    log.read_with(at: head.offset, piece => file.add(piece))
-    check_still_sound(log, head, end)
-  })
-
-  Tail { file: io.open(@folder.tail()), offset: head.offset }
-}
-
-fn checksum_from(file: io.File, offset: Size) -> u64 {
-  var checksum: u64 = 0
-  file.read_with(at: offset, piece => { checksum = crc.crc64(checksum, piece) })
-  checksum
-}
-
-// The system may forget an unsynced frame at any time, so a copy only counts if they outlasted it.
-fn check_still_sound(log: io.File, head: Cursor, end: Cursor) {
-  if pass_sound_frames(log, head, end.offset).0 != end { fail log.error(:changed) }
-}
-
-// Saves a whole file with the log's permissions, and returns it locked.
-fn ChangeLog.save_as(self, path: Path, fill: fn(io.File) fails io.Error) -> io.File {
-  claim before io.rename(_, _, durable) { durable and io.File.sync returned _ }
-  claim if succeeds { io.rename returned _ }
-
-  unfinished: Path = @folder.unfinished()
-  file = {
-    created = io.create_new(unfinished, @folder.log())
-    created.lock()
-    fill(created)
-    created.sync()
-    created
-  } catch e {
-    io.remove(unfinished)
-    fail e
-  }
-
-  io.rename(unfinished, path)
-  file
-}
-
-// Returns where the run of sound frames that follows on from the head ends, and how many it has.
-fn pass_sound_frames(file: io.File, head: Cursor, limit: Size) -> (Cursor, Size) {
-  var at = head, count: Size = 0
-  while read_frame(file, at, limit) is some((_, end)) {
-    invariant at.offset >= head.offset and is_reached_from(head, at)
-
-    at = end
-    count += 1
-  }
-
-  (at, count)
-}
-
-// The cursor is the head, or the end of a sound frame that has been read.
-spec fn is_reached_from(head: Cursor, at: Cursor) -> Bool {
-  at == head or any read_frame returned frame { frame is some((_, end)) and end == at }
+  // The appender has the old file's lock, so only the new one's keeps other writers out meanwhile.
+  recovery.discard_tail(@folder)
+  @save_head(end)
+  _ = take new_log_lock
 }
 
 pub fn ChangeLog.reader(self, from: Cursor, to: Cursor) -> BatchReader {

@@ -11,6 +11,7 @@ import ./entries { Entry }
 import ./frames
 import ./keys { AssetKey, KeyRange }
 import ./log_turns
+import ./recovery
 import ./segment_files { SegmentFiles }
 import ./sheets
 import ./source_commands
@@ -74,12 +75,10 @@ claim never uses SegmentFiles.remove_replaced except [SegmentFiles.compact]
 // The source's locks are only taken while Ctrl-Z is being put off. The one other lock is a copy's.
 claim never uses io.open_appender except [log_turns.take_turn]
 claim never uses io.lock except [log_turns.take_turn, segment_files.wait_for_lock]
-claim never uses io.File.lock except [io.open_appender, io.lock, change_log.ChangeLog.save_as]
+claim never uses io.File.lock except [io.open_appender, io.lock, recovery.save_as]
 claim before log_turns.take_turn(_, _) inside ctrl_z.put_off { ctrl_z.suspend never called }
 
-claim before change_log.ChangeLog.save_as(_, _, _) inside ctrl_z.put_off {
-  ctrl_z.suspend never called
-}
+claim before recovery.save_as(_, _, _) inside ctrl_z.put_off { ctrl_z.suspend never called }
 
 // Whichever command seals it, a segment holds just what the log has in its span, and its chunk has
 // the range's exact rows at the span's end. For a compacted segment, `compact` has that claim.
