@@ -87,9 +87,10 @@ pub fn Engine.capture(edit self, suspect: KeyRange?) -> io.Lock? {
     }
 
     @settle_dispute()
-    @log.check_continues(@files.replica.cursor)
+    @log.check_continues(@files.ledger.replica.cursor)
     @follow_log()
-    while @files.replica.pending.ranges.first() is some(wanted) and count != @options.chunks {
+    while @files.ledger.replica.pending.ranges.first() is some(wanted)
+        and count != @options.chunks {
       invariant every log: List<Entry> {
         if reads_back_as(log) and before.reads_from(log) { @reads_from(log) }
       }
@@ -109,14 +110,14 @@ pub fn Engine.capture(edit self, suspect: KeyRange?) -> io.Lock? {
 
 fn Engine.is_compaction_due(self) -> Bool {
   least = @options.compact_at else return false
-  @files.replica.is_ready() and @files.numbers_on_disk().size >= least
+  @files.ledger.replica.is_ready() and @files.numbers_on_disk().size >= least
 }
 
 // If the source sides with a disputed compacted segment, the copy's position is in history that's
 // gone. So it starts again, by way of a segment at the very start of the log.
 fn Engine.settle_dispute(edit self) {
-  disputed_end = @files.disputed_end else return
-  if @log.has(disputed_end) and not @log.has(@files.replica.cursor) {
+  disputed_end = @files.ledger.disputed_end else return
+  if @log.has(disputed_end) and not @log.has(@files.ledger.replica.cursor) {
     span = Span { from: Cursor {}, to: Cursor {}, entries: [] }
     @files.append(Segment { span, news: :nothing })
   }
@@ -128,10 +129,10 @@ fn Engine.seal_suspect(edit self, range: KeyRange) {
   }
 
   claim every key: AssetKey {
-    if succeeds and range.has(key) { @files.replica.pending.has(key) }
+    if succeeds and range.has(key) { @files.ledger.replica.pending.has(key) }
   }
 
-  cursor = @files.replica.cursor
+  cursor = @files.ledger.replica.cursor
   @log.check_continues(cursor)
 
   // If the source can't be read, the copy may have the only rows that are left, so it keeps them.
@@ -149,19 +150,19 @@ fn Engine.follow_log(edit self) {
   }
 
   // None of the backlog is left out, and no key is uncovered by a skip.
-  claim if succeeds and (old @files).replica.has_begun() {
-    last ChangeLog.durable_head returned head and @files.replica.cursor == head
+  claim if succeeds and (old @files).ledger.replica.has_begun() {
+    last ChangeLog.durable_head returned head and @files.ledger.replica.cursor == head
   }
 
   claim if succeeds {
-    identical(@files.replica.pending, old @files.replica.pending)
+    identical(@files.ledger.replica.pending, old @files.ledger.replica.pending)
   }
 
-  if not @files.replica.has_begun() { return }
+  if not @files.ledger.replica.has_begun() { return }
 
-  var reader = @log.reader(@files.replica.cursor, @log.durable_head())
+  var reader = @log.reader(@files.ledger.replica.cursor, @log.durable_head())
   while not reader.is_done() {
-    invariant reader.at == @files.replica.cursor
+    invariant reader.at == @files.ledger.replica.cursor
 
     @files.append(Segment { span: reader.next_piece(), news: :nothing })
   }
@@ -206,12 +207,12 @@ fn Engine.copy_chunk(edit self, wanted: KeyRange) {
   claim before Console.print(line) { not line.starts_with("ready") }
 
   // Each chunk makes progress.
-  claim if succeeds { not @files.replica.pending.has(wanted.first) }
+  claim if succeeds { not @files.ledger.replica.pending.has(wanted.first) }
 
-  (has_begun, cursor) = (@files.replica.has_begun(), @files.replica.cursor)
+  (has_begun, cursor) = (@files.ledger.replica.has_begun(), @files.ledger.replica.cursor)
   is_behind = has_begun and pacing.is_far_behind(@log.head().position - cursor.position)
   bounds = @options.bounds()
-  size = bounds.size_to_use(@files.chunk_size, is_behind)
+  size = bounds.size_to_use(@files.ledger.chunk_size, is_behind)
 
   // This keeps a long replay out of the time between the markers. But if the copy is behind, as
   // much again would be waiting by the time that it had ended.
@@ -255,7 +256,9 @@ fn seal_chunk(
     marker == low and span.to == high and woven.range == (old chunk).range
   }
 
-  claim if succeeds { not files.replica.pending.has((old chunk).range.first) }
+  claim if succeeds {
+    not files.ledger.replica.pending.has((old chunk).range.first)
+  }
 
   if reader.at.position > low {
     fail error.other("the source's history changed while a chunk was being read")

@@ -8,6 +8,7 @@ import ./change_log { ChangeLog }
 import ./entries { Entry }
 import ./frames { reads_back_as }
 import ./keys { AssetKey, KeyRange, all_keys }
+import ./ledger { Ledger }
 import ./segment_files { SegmentFiles }
 import ./sheets
 
@@ -38,7 +39,7 @@ fn drive(take engine: Engine, suspect: KeyRange?, follow: Duration?) {
   proved require every log: List<Entry> { engine.reads_from(log) }
 
   first_turn = engine.capture(suspect)
-  print_state(engine.files)
+  print_state(engine.files.ledger)
   end_round(edit engine.files, first_turn)
 
   pause = follow else return
@@ -47,12 +48,12 @@ fn drive(take engine: Engine, suspect: KeyRange?, follow: Duration?) {
       if reads_back_as(log) { engine.reads_from(log) }
     }
 
-    (reported, losses) = (summary(engine.files), engine.files.losses)
+    (reported, losses) = (summary(engine.files.ledger), engine.files.ledger.losses)
     turn = engine.capture(none)
-    if engine.files.losses != losses {
-      print_state(engine.files)
-    } else if summary(engine.files) != reported {
-      Console.print(summary(engine.files))
+    if engine.files.ledger.losses != losses {
+      print_state(engine.files.ledger)
+    } else if summary(engine.files.ledger) != reported {
+      Console.print(summary(engine.files.ledger))
     }
 
     end_round(edit engine.files, turn)
@@ -70,10 +71,10 @@ pub fn compact(copy_folder: Path) {
   var files = segment_files.open(copy_folder)
   _turn = files.take_turn()
   _ = files.reread_if_decayed()
-  if not files.replica.is_ready() { fail error.other("the copy isn't ready") }
+  if not files.ledger.replica.is_ready() { fail error.other("the copy isn't ready") }
 
-  print_state(files)
-  if files.numbers_on_disk().size == 1 and files.losses.is_empty() {
+  print_state(files.ledger)
+  if files.numbers_on_disk().size == 1 and files.ledger.losses.is_empty() {
     Console.print("nothing to compact")
   } else {
     run_compaction(edit files)
@@ -89,7 +90,7 @@ fn run_compaction(edit files: SegmentFiles) {
   Console.print("compacted {removed.with_noun("segment", "segments")}")
 }
 
-pub fn print_status(copy_folder: Path) { print_state(segment_files.open(copy_folder)) }
+pub fn print_status(copy_folder: Path) { print_state(segment_files.open(copy_folder).ledger) }
 
 pub fn export_rows(copy_folder: Path, wanted: KeyRange?) {
   spec asked = wanted else all_keys
@@ -97,8 +98,8 @@ pub fn export_rows(copy_folder: Path, wanted: KeyRange?) {
   // The rows are an exact range's, and the position that's stated is the same copy's.
   claim before sheets.print_rows(rows) {
     last segment_files.open returned files
-      and files.is_exact_in(asked)
-      and files.replica.inventory.is_listed_by(rows, asked)
+      and files.ledger.is_exact_in(asked)
+      and files.ledger.replica.inventory.is_listed_by(rows, asked)
   }
 
   claim if succeeds { sheets.print_rows returned _ and io.print_error called }
@@ -108,34 +109,35 @@ pub fn export_rows(copy_folder: Path, wanted: KeyRange?) {
     last segment_files.open returned files
       and last sheets.print_rows(rows) returned _
       and line
-        == if files.replica.is_ready() {
-          ready_line(files.replica.cursor.position, rows.entries().size)
+        == if files.ledger.replica.is_ready() {
+          ready_line(files.ledger.replica.cursor.position, rows.entries().size)
         } else {
-          copied_line(asked, files.replica.cursor.position, rows.entries().size)
+          copied_line(asked, files.ledger.replica.cursor.position, rows.entries().size)
         }
   }
 
   // No key outside the range holds it up.
   claim after segment_files.open returned files {
     sheets.print_rows called
-      or any key: AssetKey { asked.has(key) and files.replica.pending.has(key) }
+      or any key: AssetKey { asked.has(key) and files.ledger.replica.pending.has(key) }
   }
 
   claim never uses files except [files.read, io.sync]
 
   files = segment_files.open(copy_folder)
+  replica = files.ledger.replica
   range = wanted else all_keys
-  pending = files.replica.pending.inside(range)
+  pending = replica.pending.inside(range)
   if not pending.is_empty() {
     if wanted is none { fail error.other("the copy isn't ready") }
     fail error.other("the copy isn't ready, with keys {system.unquoted_line("{pending}")} to copy")
   }
 
-  rows = files.replica.inventory.rows_in(range)
+  rows = replica.inventory.rows_in(range)
   sheets.print_rows(rows)
-  (position, count) = (files.replica.cursor.position, rows.count())
+  (position, count) = (replica.cursor.position, rows.count())
   io.print_error(
-    if files.replica.is_ready() {
+    if replica.is_ready() {
       ready_line(position, count)
     } else {
       copied_line(range, position, count)
@@ -148,18 +150,18 @@ pub fn verify(source: Path, copy_folder: Path) {
   // It only passes a copy that's right, whatever the segments hold.
   claim every history: List<Entry> {
     if succeeds and reads_back_as(history) {
-      last segment_files.open returned files and files.replica.agrees_with(history)
+      last segment_files.open returned files and files.ledger.replica.agrees_with(history)
     }
   }
 
   log = change_log.open(source)
   files = segment_files.open(copy_folder)
-  replica = files.replica
+  replica = files.ledger.replica
   log.check_continues(replica.cursor)
   wrong = replica.inventory.keys_that_differ(log.inventory_at(replica.cursor.position))
     .filter(key => not replica.pending.has(key))
 
-  print_state(files)
+  print_state(files.ledger)
   for key in wrong { Console.print("key {key} differs") }
   if (wrong.first(), wrong.last()) is (some(first), some(last)) {
     fail error.other("the copy differs from the source, so recopy {KeyRange { first, last }}")
@@ -168,16 +170,16 @@ pub fn verify(source: Path, copy_folder: Path) {
   Console.print("every covered key matches the source")
 }
 
-fn print_state(files: SegmentFiles) {
-  Console.print(summary(files))
-  for loss in files.losses { Console.print(loss.sentence()) }
+fn print_state(ledger: Ledger) {
+  Console.print(summary(ledger))
+  for loss in ledger.losses { Console.print(loss.sentence()) }
 }
 
 // If the line says "ready", it's the summary of an exact copy, and gives that copy's position.
 pub spec fn is_honest(line: [u8]) -> Bool {
   if line.starts_with("ready") {
-    any summary(files) returned _ {
-      files.is_exact_in(all_keys) and says_ready_at(line, files.replica.cursor.position)
+    any summary(ledger) returned _ {
+      ledger.is_exact_in(all_keys) and says_ready_at(line, ledger.replica.cursor.position)
     }
   }
 }
@@ -186,8 +188,8 @@ pub spec fn is_honest(line: [u8]) -> Bool {
 pub spec fn is_honest_notice(line: [u8]) -> Bool {
   if line.starts_with("ready") {
     last segment_files.open returned files
-      and files.is_exact_in(all_keys)
-      and says_ready_at(line, files.replica.cursor.position)
+      and files.ledger.is_exact_in(all_keys)
+      and says_ready_at(line, files.ledger.replica.cursor.position)
   }
 }
 
@@ -195,14 +197,14 @@ spec fn says_ready_at(line: [u8], position: Size) -> Bool {
   line.starts_with("ready at position {position},")
 }
 
-fn summary(files: SegmentFiles) -> Text {
-  claim if files.replica.is_ready() {
-    files.is_exact_in(all_keys) and says_ready_at(result, files.replica.cursor.position)
+fn summary(ledger: Ledger) -> Text {
+  claim if ledger.replica.is_ready() {
+    ledger.is_exact_in(all_keys) and says_ready_at(result, ledger.replica.cursor.position)
   } else {
     result.starts_with("not ready")
   }
 
-  replica = files.replica
+  replica = ledger.replica
   position = replica.cursor.position
   if replica.is_ready() {
     ready_line(position, replica.inventory.rows.size)

@@ -10,6 +10,7 @@ import ./ctrl_z
 import ./entries { Entry }
 import ./frames
 import ./keys { AssetKey, KeyRange }
+import ./ledger { Ledger }
 import ./log_turns
 import ./recovery
 import ./segment_files { SegmentFiles }
@@ -92,6 +93,10 @@ claim before SegmentFiles.append(_, segment) {
     }
   }
 }
+
+// A segment only counts if it has been read from its file and judged, or has just been sealed.
+claim never uses Ledger.take_in except [SegmentFiles.take_file]
+claim never uses Ledger.believe except [Ledger.take_in, SegmentFiles.seal_next]
 
 // No command calls a copy ready unless it's an exact one, on either stream. Apart from these,
 // there's only CSV, help, and messages about a failure or a wait.

@@ -8,6 +8,7 @@ import ./helpers {
   damage, expect_exact_copy, mirror, output_of, path_of_segment, refusal_of, segment_bytes,
   with_four_segments, with_six_rows,
 }
+import ./ledger { Fault }
 
 with scenarios
 
