@@ -5,6 +5,7 @@ import io
 import tasks
 import ./change_log { ChangeLog }
 import ./chunks { Chunk }
+import ./copy_turns { Turns }
 import ./entries { Cursor, Entry, Span }
 import ./frames { reads_back_as }
 import ./keys { AssetKey, KeyRange }
@@ -64,8 +65,8 @@ pub fn Engine.capture(edit self, suspect: KeyRange?) -> io.Lock? {
 
   // Nothing is sealed on the strength of what this run knew of the files before its turn.
   claim before SegmentFiles.append(_, _) {
-    segment_files.wait_for_lock returned _
-      and after segment_files.wait_for_lock returned _ { SegmentFiles.reread_if_changed returned _ }
+    Turns.wait_for_lock returned _
+      and after Turns.wait_for_lock returned _ { SegmentFiles.reread_if_changed returned _ }
   }
 
   // The files were last found as this run remembers them, and nothing has been sealed since.

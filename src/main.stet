@@ -6,6 +6,7 @@ import ./change_log
 import ./churn
 import ./copy_commands
 import ./copy_ids
+import ./copy_turns { Turns }
 import ./ctrl_z
 import ./entries { Entry }
 import ./frames
@@ -75,7 +76,7 @@ claim never uses SegmentFiles.remove_replaced except [SegmentFiles.compact]
 
 // The source's locks are only taken while Ctrl-Z is being put off. The one other lock is a copy's.
 claim never uses io.open_appender except [log_turns.take_turn]
-claim never uses io.lock except [log_turns.take_turn, segment_files.wait_for_lock]
+claim never uses io.lock except [log_turns.take_turn, Turns.wait_for_lock]
 claim never uses io.File.lock except [io.open_appender, io.lock, recovery.save_as]
 claim before log_turns.take_turn(_, _) inside ctrl_z.put_off { ctrl_z.suspend never called }
 
@@ -119,7 +120,7 @@ claim never uses Log except [
   io.save_new,
   io.File.lock,
   log_turns.take_turn,
-  segment_files.wait_for_lock,
+  Turns.wait_for_lock,
 ]
 
 fn run(command: Command) {

@@ -1,21 +1,21 @@
 // A copy on disk, which is its id and a numbered file for each segment. There's no other state, so
 // sealing a segment is also what saves a run's progress.
-import bytes
 import error
 import io
 import ./copy_ids
+import ./copy_turns { Turns }
 import ./entries { Entry }
 import ./ledger { Ledger }
 import ./seal
-import ./segment_folder { SegmentFile, Walk, highest_listed_number, number_of, numbers_in }
-import ./segments { Segment }
+import ./segment_folder { SegmentFile, Walk, highest_listed_number, number_of }
+import ./segment_watch { Watch }
+import ./segments { Segment, seal_up, unseal }
 
 pub type SegmentFiles {
   folder: Path,
   id_file: Path,
-  locked_folder: io.Stat? = none,    // What `folder` named when the latest turn began.
-  seen: Map<Size, io.Stat> = Map(),  // Each segment's file, as it was when it was read or sealed.
-  unreadable: Set<Size> = Set(),     // The numbers of the files that couldn't be read.
+  turns: Turns,
+  watch: Watch,
   pub readonly ledger: Ledger,
 }
 
@@ -38,7 +38,14 @@ pub fn open(copy_folder: Path) -> SegmentFiles {
 }
 
 fn read_all(folder: Path, id_file: Path) -> SegmentFiles {
-  unread = SegmentFiles { folder, id_file, ledger: Ledger.new(copy_ids.read(id_file)) }
+  unread = SegmentFiles {
+    folder,
+    id_file,
+    turns: Turns.new(folder),
+    watch: Watch.new(folder),
+    ledger: Ledger.new(copy_ids.read(id_file)),
+  }
+
   var files = unread, walk = Walk.new(folder)
   while walk.next() is some(file) { files.take_file(file) }
   if walk.was_overtaken() {
@@ -54,8 +61,7 @@ fn read_all(folder: Path, id_file: Path) -> SegmentFiles {
 // Keeps other writers out until the result is dropped, and catches up with all that has happened to
 // the files since this run's last turn.
 pub fn SegmentFiles.take_turn(edit self) -> io.Lock {
-  @locked_folder = io.stat(@folder)
-  lock = wait_for_lock(@folder)
+  lock = @turns.wait_for_lock()
   while @ledger.read_error is none
       and segment_folder.fetch(@folder, @ledger.last_number + 1) is some(file) {
     @take_file(file)
@@ -64,22 +70,6 @@ pub fn SegmentFiles.take_turn(edit self) -> io.Lock {
   @sync_names()
   _ = @reread_if_changed()
   lock
-}
-
-fn wait_for_lock(folder: Path) -> io.Lock {
-  loop {
-    return io.lock("{folder}/", wait: 10s) catch io.Error { reason: :busy, .. } {
-      Log.line("waiting for another run that is writing this copy")
-      continue
-    }
-  }
-}
-
-// A lock doesn't cover a new folder that has taken the old one's name.
-fn SegmentFiles.check_still_locked(self) {
-  folders = (@locked_folder, io.stat(@folder))
-  if folders is (some(locked), some(now)) and now.is_same_file(locked) { return }
-  fail error.other("{@folder} was removed or replaced while this run was writing it")
 }
 
 // Call this during a turn.
@@ -113,11 +103,11 @@ fn SegmentFiles.seal_next(edit self, take segment: Segment) {
     io.save_new returned _ and any seal_up(closed) returned _ { identical(closed, stamped) }
   }
 
-  @check_still_locked()
+  @turns.check_still_locked()
   segment.copy_id = @ledger.identity.id_to_seal()
   io.save_new(@path_of(@ledger.last_number + 1), seal_up(segment))
   @ledger.believe(segment)
-  @seen[@ledger.last_number] = io.open(@path_of(@ledger.last_number)).stat()
+  @watch.note_sealed(@ledger.last_number)
 }
 
 // Replaces all of the segments with one, and returns how many it removed. Call it during a turn.
@@ -170,12 +160,12 @@ fn SegmentFiles.remove_replaced(edit self, number: Size) {
   claim never uses files except [files.read, io.remove]
 
   // A restore takes no turn, and may have taken the compacted segment away.
-  if @stat_of(@ledger.last_number) != @seen[@ledger.last_number] {
+  if not @watch.is_as_seen(@ledger.last_number) {
     fail error.other("{@path_of(@ledger.last_number)} changed while this run was compacting")
   }
 
   io.remove(@path_of(number), durable: false)
-  _ = @seen.swap_remove(number)
+  @watch.note_removed(number)
 }
 
 // The number of every segment's file, in order, whether it's believed, lost or replaced.
@@ -190,13 +180,10 @@ fn SegmentFiles.is_sealed(self, number: Size) -> Bool {
 }
 
 // Starts over, and returns true, if a file has been changed, removed or added behind this run's
-// back. To stay cheap, it goes by each segment's size, time and identity. Call it during a turn.
+// back. Call it during a turn.
 pub fn SegmentFiles.reread_if_changed(edit self) -> Bool {
   is_same = @ledger.read_error is none
-    and numbers_in(@folder).all(number => {
-      @seen.has(number) or @unreadable.has(number) or @stat_of(number) is none
-    })
-    and @seen.all((number, stat) => @stat_of(number) == stat)
+    and @watch.is_all_as_seen()
     and copy_ids.read(@id_file) == @ledger.identity.saved
   if not is_same { @reread() }
   not is_same
@@ -216,10 +203,8 @@ pub fn SegmentFiles.reread_if_decayed(edit self) -> Bool {
 }
 
 fn SegmentFiles.reread(edit self) {
-  self = SegmentFiles { ..read_all(@folder, @id_file), locked_folder: @locked_folder }
+  self = SegmentFiles { ..read_all(@folder, @id_file), turns: @turns }
 }
-
-fn SegmentFiles.stat_of(self, number: Size) -> io.Stat? { io.stat(@path_of(number)) }
 
 fn SegmentFiles.take_file(edit self, file: SegmentFile) {
   require file.number > @ledger.last_number
@@ -232,31 +217,15 @@ fn SegmentFiles.take_file(edit self, file: SegmentFile) {
 
   if file.number > @ledger.last_number + 1 { @ledger.lose_through(file.number - 1, :missing) }
   match file.contents {
-    :readable(stat, sealed) => {
-      @ledger.take_in(unseal(sealed))
-      @seen[file.number] = stat
-    }
-    :unreadable(e) => {
-      @ledger.lose_unreadable(e)
-      @unreadable.add(file.number)
-    }
+    :readable(_, sealed) => @ledger.take_in(unseal(sealed))
+    :unreadable(e) => @ledger.lose_unreadable(e)
   }
+
+  @watch.note_fetched(file)
 }
 
 // A run that failed may have left its last segment's name unsynced, and a power cut mustn't take
 // back what this run goes on to report.
 fn SegmentFiles.sync_names(self) { io.sync(@folder) }
-
-fn seal_up(segment: Segment) -> List<u8> {
-  claim unseal(result) == segment
-
-  seal.close(bytes.encode(segment))
-}
-
-fn unseal(sealed: [u8]) -> Segment? {
-  claim if seal.open(sealed) is none { result is none }
-
-  bytes.try_decode<Segment>(try seal.open(sealed))
-}
 
 fn SegmentFiles.path_of(self, number: Size) -> Path { segment_folder.path_of(@folder, number) }

@@ -178,7 +178,7 @@ test "two runs that start a copy at once agree on its id" {
 
 fn without_id(sealed: [u8]) -> List<u8> {
   segment = unseal(sealed) else panic("it's sound")
-  seal.close(bytes.encode(Segment { ..segment, copy_id: none }))
+  seal_up(Segment { ..segment, copy_id: none })
 }
 
 test "a copy from before segments had ids carries on, and still refuses a stray segment" {

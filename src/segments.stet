@@ -7,6 +7,7 @@ import ./entries {
 }
 import ./keys { AssetKey, KeyRange }
 import ./pacing { ChunkSize }
+import ./seal
 
 pub type News =
   | nothing
@@ -29,6 +30,19 @@ pub data Segment {
 }
 
 pub Segment is Bytes { is_saved = true }
+
+// The bytes of a segment's file.
+pub fn seal_up(segment: Segment) -> List<u8> {
+  claim unseal(result) == segment
+
+  seal.close(bytes.encode(segment))
+}
+
+pub fn unseal(sealed: [u8]) -> Segment? {
+  claim if seal.open(sealed) is none { result is none }
+
+  bytes.try_decode<Segment>(try seal.open(sealed))
+}
 
 pub spec fn Segment.is_true_to(self, log: [Entry]) -> Bool {
   @span.is_part_of(log)
