@@ -5,6 +5,7 @@ import system
 import tasks
 import ./capture { Engine }
 import ./change_log { ChangeLog }
+import ./compaction
 import ./entries { Entry }
 import ./frames { reads_back_as }
 import ./keys { AssetKey, KeyRange, all_keys }
@@ -86,7 +87,7 @@ fn run_compaction(edit files: SegmentFiles) {
   // A loss mustn't be cleared while its report is still in a buffer, or if that has been lost.
   if Stdout.flush() is :failed(_) { fail error.other("the copy's state couldn't be printed") }
 
-  removed = files.compact()
+  removed = compaction.compact(edit files)
   Console.print("compacted {removed.with_noun("segment", "segments")}")
 }
 

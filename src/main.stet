@@ -4,6 +4,7 @@ import io
 import ./capture
 import ./change_log
 import ./churn
+import ./compaction
 import ./copy_commands
 import ./copy_ids
 import ./copy_turns { Turns }
@@ -72,7 +73,7 @@ claim never uses files except [
   SegmentFiles.remove_replaced,
 ]
 
-claim never uses SegmentFiles.remove_replaced except [SegmentFiles.compact]
+claim never uses SegmentFiles.remove_replaced except [compaction.compact]
 
 // The source's locks are only taken while Ctrl-Z is being put off. The one other lock is a copy's.
 claim never uses io.open_appender except [log_turns.take_turn]
@@ -85,7 +86,7 @@ claim before recovery.save_as(_, _, _) inside ctrl_z.put_off { ctrl_z.suspend ne
 // Whichever command seals it, a segment holds just what the log has in its span, and its chunk has
 // the range's exact rows at the span's end. For a compacted segment, `compact` has that claim.
 claim never uses io.save_new except [SegmentFiles.seal_next, copy_ids.choose]
-claim never uses SegmentFiles.seal_next except [SegmentFiles.append, SegmentFiles.compact]
+claim never uses SegmentFiles.seal_next except [SegmentFiles.append, compaction.compact]
 
 claim before SegmentFiles.append(_, segment) {
   every log: List<Entry> {

@@ -4,10 +4,9 @@ import error
 import io
 import ./copy_ids
 import ./copy_turns { Turns }
-import ./entries { Entry }
 import ./ledger { Ledger }
 import ./seal
-import ./segment_folder { SegmentFile, Walk, highest_listed_number, number_of }
+import ./segment_folder { SegmentFile, Walk, number_of }
 import ./segment_watch { Watch }
 import ./segments { Segment, seal_up, unseal }
 
@@ -90,7 +89,8 @@ pub fn SegmentFiles.append(edit self, take segment: Segment) {
   @seal_next(segment)
 }
 
-fn SegmentFiles.seal_next(edit self, take segment: Segment) {
+// A compaction calls this directly. Every other segment comes by way of `append`.
+pub fn SegmentFiles.seal_next(edit self, take segment: Segment) {
   // The next file gets this very segment, and it only counts once that has been saved.
   claim before io.save_new(path, sealed, _) {
     path == (old self).path_of(old @ledger.last_number + 1)
@@ -110,52 +110,8 @@ fn SegmentFiles.seal_next(edit self, take segment: Segment) {
   @watch.note_sealed(@ledger.last_number)
 }
 
-// Replaces all of the segments with one, and returns how many it removed. Call it during a turn.
-pub fn SegmentFiles.compact(edit self) -> Size {
-  require @ledger.replica.is_ready()
-
-  // Even if it fails, the copy is as it was, for this run and for a reader of the new segment.
-  claim @ledger.holds_same_as(old @ledger)
-  claim before SegmentFiles.seal_next(_, segment) { (old @ledger).is_summed_up_by(segment) }
-  claim if succeeds {
-    @ledger.losses.is_empty() and @ledger.last_number == old @ledger.last_number + 1
-  }
-
-  // The new segment is as true of the source as those that it replaces.
-  claim before SegmentFiles.seal_next(_, segment) {
-    every log: List<Entry> {
-      if every earlier in old @ledger.believed { earlier.is_true_to(log) } {
-        segment.is_true_to(log)
-      }
-    }
-  }
-
-  // Only earlier segments are removed, and only once the new one has been saved and read back.
-  claim before SegmentFiles.remove_replaced(_, number) {
-    number <= old @ledger.last_number
-      and io.save_new returned _
-      and last SegmentFiles.is_sealed(_, checked) returned true
-      and checked == old @ledger.last_number + 1
-  }
-
-  // Once those before it are gone, only a listing can lead to the new segment.
-  if @ledger.last_number >= highest_listed_number {
-    fail error.other("the copy's segment numbers are too high to compact, so start a new copy")
-  }
-
-  numbers = @numbers_on_disk().filter(number => number <= @ledger.last_number)
-  @seal_next(@ledger.as_one_segment())
-  if not @is_sealed(@ledger.last_number) {
-    fail error.other("{@path_of(@ledger.last_number)} is damaged")
-  }
-
-  // Readers rely on the lowest numbers going first.
-  for number in numbers { @remove_replaced(number) }
-  io.sync(@folder)
-  numbers.size
-}
-
-fn SegmentFiles.remove_replaced(edit self, number: Size) {
+// Only a compaction may call this, once the latest segment has replaced that one.
+pub fn SegmentFiles.remove_replaced(edit self, number: Size) {
   claim before io.remove(path, _) { path == (old self).path_of(number) }
   claim never uses files except [files.read, io.remove]
 
@@ -174,7 +130,7 @@ pub fn SegmentFiles.numbers_on_disk(self) -> List<Size> {
   files.filter_map(file => number_of(file.name)).sorted()
 }
 
-fn SegmentFiles.is_sealed(self, number: Size) -> Bool {
+pub fn SegmentFiles.is_sealed(self, number: Size) -> Bool {
   sealed = io.read(@path_of(number)) catch io.Error { reason: :missing, .. } { return false }
   seal.open(sealed) is not none
 }
@@ -226,6 +182,6 @@ fn SegmentFiles.take_file(edit self, file: SegmentFile) {
 
 // A run that failed may have left its last segment's name unsynced, and a power cut mustn't take
 // back what this run goes on to report.
-fn SegmentFiles.sync_names(self) { io.sync(@folder) }
+pub fn SegmentFiles.sync_names(self) { io.sync(@folder) }
 
-fn SegmentFiles.path_of(self, number: Size) -> Path { segment_folder.path_of(@folder, number) }
+pub fn SegmentFiles.path_of(self, number: Size) -> Path { segment_folder.path_of(@folder, number) }
