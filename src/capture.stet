@@ -4,7 +4,6 @@ import error
 import io
 import tasks
 import ./change_log { ChangeLog }
-import ./chunks { Chunk }
 import ./copy_turns { Turns }
 import ./entries { Cursor, Entry, Span }
 import ./frames { reads_back_as }
@@ -14,6 +13,7 @@ import ./log_reader { BatchReader }
 import ./pacing { Bounds, ChunkSize }
 import ./segment_files { SegmentFiles }
 import ./segments { Segment }
+import ./weaving { Weave }
 
 pub data Options {
   min_chunk: ChunkSize?,  // the smallest chunk, in rows, and the first (64 by default)
@@ -179,13 +179,16 @@ fn Engine.copy_chunk(edit self, wanted: KeyRange) {
     (marker == [Entry.high_marker]) == (LiveTable.read_chunk called)
   }
 
-  claim before segments.woven(span, low, _) {
-    (any ChangeLog.append(_, marker) returned end {
+  claim before Weave.new(_, low) {
+    any ChangeLog.append(_, marker) returned end {
       marker == [Entry.low_marker] and end.position == low
-    })
-      and (any ChangeLog.append(_, marker) returned end {
-        marker == [Entry.high_marker] and end == span.to
-      })
+    }
+  }
+
+  claim before Weave.finish(_, last_piece) {
+    any ChangeLog.append(_, marker) returned end {
+      marker == [Entry.high_marker] and end == last_piece.to
+    }
   }
 
   claim before SegmentFiles.append(_, segment) { (old self).may_seal(segment) }
@@ -195,13 +198,17 @@ fn Engine.copy_chunk(edit self, wanted: KeyRange) {
   }
 
   // What's woven is the chunk that was read, and the only chunk that's sealed is the woven one.
-  claim before seal_chunk(_, _, _, chunk) {
+  claim before Weave.new(chunk, _) {
     last LiveTable.read_chunk returned found and identical(found, chunk)
+  }
+
+  claim before Weave.finish(weave, _) {
+    last LiveTable.read_chunk returned found and weave.chunk.range == found.range
   }
 
   claim before SegmentFiles.append(_, segment) {
     segment.news is :nothing
-      or (last segments.woven returned woven
+      or (last Weave.finish returned woven
         and identical(segment, Segment { ..woven, next_chunk_size: segment.next_chunk_size }))
   }
 
@@ -223,77 +230,71 @@ fn Engine.copy_chunk(edit self, wanted: KeyRange) {
   chunk = @table.read_chunk(@log, wanted, size)
   if @options.row_time > 0s { _ = tasks.sleep(@options.row_time * chunk.rows.size) }
   high = @log.append([:high_marker])
-  @table.check_read_between(@log, low, high)
 
-  // A new copy needs none of the log before its first marker.
-  reader = @log.reader(if has_begun { cursor } else { low }, high)
-  (range, rows_read) = (chunk.range, chunk.rows.size)
-  collisions = seal_chunk(edit @files, reader, low.position, chunk, bounds, size)
-  Console.print(chunk_line(range, rows_read, collisions))
-}
+  // A copy that hasn't begun needs none of the log before the low marker.
+  start = if has_begun { cursor } else { low }
 
-// Seals the log up to the chunk's high marker, where the reader ends, and the chunk with the last
-// piece of that. Returns how many of its keys collided.
-fn seal_chunk(
-  edit files: SegmentFiles,
-  take reader: BatchReader,
-  low: Size,
-  take chunk: Chunk,
-  bounds: Bounds,
-  size: ChunkSize,
-) -> Size {
-  spec high = (old reader).to
-  claim before SegmentFiles.append(_, segment) {
-    every log: List<Entry> {
-      if reads_back_as(log)
-          and segment.span.from.position <= log.size
-          and (high.position > log.size or (old chunk).was_read_between(log, low, high.position)) {
-        segment.is_true_to(log)
-      }
-    }
-  }
-
-  claim before segments.woven(span, marker, woven) {
-    marker == low and span.to == high and woven.range == (old chunk).range
-  }
-
-  claim if succeeds {
-    not files.ledger.replica.pending.has((old chunk).range.first)
-  }
-
-  if reader.at.position > low {
+  // A restore of the source may have taken back the read, or the place that the copy had reached.
+  if not @table.was_read_between(@log, low, high) or start.position > low.position {
     fail error.other("the source's history changed while a chunk was being read")
   }
 
-  spec as_read = chunk
-  rows_read = chunk.rows.size
-  var collided = Set<AssetKey>()
+  var weave = Weave.new(chunk, low.position)
+  last_piece = weave_in_pieces(edit weave, @log.reader(start, high), edit @files)
+  next_chunk_size = bounds.next_size(size, weave.rows_read, weave.collisions())
+  line = chunk_line(weave)
+  @files.append(Segment { ..weave.finish(last_piece), next_chunk_size })
+  Console.print(line)
+}
+
+// Weaves in all that the reader has, and seals each piece of it but the last. That one is returned,
+// to be sealed with the chunk.
+fn weave_in_pieces(edit weave: Weave, take reader: BatchReader, edit files: SegmentFiles) -> Span {
+  proved require reader.at.position <= weave.position <= reader.to.position
+
+  spec high = (old reader).to
+  claim before SegmentFiles.append(_, segment) {
+    segment.news is :nothing and every log: List<Entry> {
+      if reads_back_as(log) and segment.span.from.position <= log.size { segment.is_true_to(log) }
+    }
+  }
+
+  claim if succeeds {
+    result.to == high
+      and weave.position == high.position
+      and weave.chunk.range == old weave.chunk.range
+  }
+
+  claim every log: List<Entry> {
+    if succeeds and reads_back_as(log) and result.from.position <= log.size {
+      result.is_part_of(log)
+        and if (old weave).is_on_the_way_to(log, high.position) {
+          weave.is_on_the_way_to(log, high.position)
+        }
+    }
+  }
+
+  spec as_read = weave
   loop {
-    invariant reader.to == high and chunk.range == as_read.range
+    invariant reader.to == high and weave.chunk.range == as_read.chunk.range
+    invariant weave.position == max(as_read.position, reader.at.position)
     invariant every log: List<Entry> {
       if reads_back_as(log)
           and reader.at.position <= high.position <= log.size
-          and as_read.was_read_between(log, low, high.position) {
-        chunk.was_read_between(log, max(low, reader.at.position), high.position)
+          and as_read.is_on_the_way_to(log, high.position) {
+        weave.is_on_the_way_to(log, high.position)
       }
     }
 
-    span = reader.next_piece()
-    collided.extend(chunks.collisions_in(chunk.range, span.entries_after(low)))
-    if reader.is_done() {
-      var segment = segments.woven(span, low, chunk)
-      segment.next_chunk_size = bounds.next_size(size, rows_read, collided.size)
-      files.append(segment)
-      return collided.size
-    }
-
-    segments.weave_piece(edit chunk, span, low)
-    files.append(Segment { span, news: :nothing })
+    piece = reader.next_piece()
+    weave.add(piece)
+    if reader.is_done() { return piece }
+    files.append(Segment { span: piece, news: :nothing })
   }
 }
 
-fn chunk_line(range: KeyRange, rows_read: Size, collisions: Size) -> Text {
+fn chunk_line(weave: Weave) -> Text {
   claim not result.starts_with("ready")
 
-  "chunk {range}: {rows_read} read, {collisions} collided"
+  "chunk {weave.chunk.range}: {weave.rows_read} read, {weave.collisions()} collided"
 }

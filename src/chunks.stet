@@ -1,5 +1,4 @@
-// A chunk is one read of a key range. Weaving turns it from a read that was made at some unknown
-// time between two markers into the range's exact rows at the second marker.
+// A chunk is one read of a key range. weaving.stet makes it exact.
 import ./entries { Entry, Item, row_after, source_row }
 import ./keys { AssetKey, KeyRange }
 
@@ -21,26 +20,20 @@ pub spec fn Chunk.is_exact_at(self, log: [Entry], position: Int) -> Bool {
   }
 }
 
-// `window` is the part of the log between the chunk's markers. Each row that it changes gives way
-// to its logged version.
-pub fn Chunk.weave(edit self, window: [Entry]) {
+// Each row that the entries change gives way to its logged version.
+pub fn Chunk.apply(edit self, entries: [Entry]) {
   claim @range == old @range
   claim every key: AssetKey {
     if @range.has(key) {
-      @rows.get(key) == row_after((old @rows).get(key), key, window)
+      @rows.get(key) == row_after((old @rows).get(key), key, entries)
     }
   }
 
-  for entry in window {
+  for entry in entries {
     match entry {
       :put(key, item) => if @range.has(key) { @rows[key] = item }
       :delete(key) => _ = @rows.swap_remove(key)
       :low_marker | :high_marker => {}
     }
   }
-}
-
-// The range's keys that the window changes, with repeats.
-pub fn collisions_in(range: KeyRange, window: [Entry]) -> List<AssetKey> {
-  window.filter_map(entry => entry.key()).filter(key => range.has(key))
 }

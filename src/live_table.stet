@@ -1,5 +1,4 @@
 // The built-in source's live table, which is its change log replayed in memory.
-import error
 import ./change_log { ChangeLog }
 import ./chunks { Chunk }
 import ./entries { Cursor, Entry }
@@ -67,13 +66,10 @@ pub fn LiveTable.read_chunk(
   @inventory.read_chunk(wanted, max_rows)
 }
 
-// Refuses the latest read unless it saw the log as it was somewhere between the two markers. It
-// may not have, if the source was restored from a backup meanwhile.
-pub fn LiveTable.check_read_between(self, source: ChangeLog, low: Cursor, high: Cursor) {
-  claim if succeeds { low.position <= @position() <= high.position }
-  claim if succeeds { ChangeLog.has(cursor: @applied) returned true }
+// Whether the latest read saw the log as it now stands, somewhere between the two markers.
+pub fn LiveTable.was_read_between(self, source: ChangeLog, low: Cursor, high: Cursor) -> Bool {
+  claim if succeeds and result { low.position <= @position() <= high.position }
+  claim if succeeds and result { ChangeLog.has(cursor: @applied) returned true }
 
-  if not (low.position <= @applied.position <= high.position and source.has(@applied)) {
-    fail error.other("the source's history changed while a chunk was being read")
-  }
+  low.position <= @applied.position <= high.position and source.has(@applied)
 }

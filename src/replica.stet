@@ -29,7 +29,9 @@ pub fn Replica.new() -> Replica {
   Replica { cursor: Cursor {}, inventory: Inventory.new(), pending: KeySet.full() }
 }
 
-// A chunk ends at a marker, so only a copy that has never had one is at position 0.
+// Whether the copy has a place in the log to go on from. At position 0 it has no rows, and so needs
+// none of the log before its next marker. This doesn't say whether a chunk has been sealed: a piece
+// of a long backlog can come before the first, and settling a dispute can take a copy back to 0.
 pub fn Replica.has_begun(self) -> Bool { @cursor.position > 0 }
 
 // A copy never goes back in the log, and only skips ahead while it has no rows to go stale.

@@ -1,6 +1,6 @@
 import ./entries { Item }
 import ./keys { KeyRange }
-import ./segments
+import ./weaving { Weave }
 
 // With so few keys, changes often collide with chunks.
 type Few = Int where 0 <= it <= 5
@@ -47,7 +47,9 @@ fn World.take_step(edit self, edit replica: Replica, step: Step) {
       chunk = @live.read_chunk(wanted, extra_rows + 1)
       @make(after_read)
       @log.push(:high_marker)
-      replica.apply(segments.woven(@span_since(start), low, chunk))
+      var weave = Weave.new(chunk, low)
+      weave.add(@span_since(start))
+      replica.apply(weave.finish(@span_since(start)))
     }
     :follow(changes) => {
       @make(changes)

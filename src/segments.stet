@@ -2,9 +2,7 @@
 // range.
 import bytes { Bytes }
 import ./chunks { Chunk }
-import ./entries {
-  Cursor, Entry, Span, replay_catches_up, replay_goes_part_way, row_after, source_row,
-}
+import ./entries { Cursor, Entry, Span }
 import ./keys { AssetKey, KeyRange }
 import ./pacing { ChunkSize }
 import ./seal
@@ -53,65 +51,4 @@ pub spec fn Segment.is_true_to(self, log: [Entry]) -> Bool {
 
 pub spec fn Segment.covers(self, key: AssetKey) -> Bool {
   @news is :copied(chunk) | :compacted(chunk, _) and chunk.range.has(key)
-}
-
-// Weaves in one piece of the log, for a chunk that was read after the marker at `low`. Each of its
-// rows is then from no earlier than the piece's end.
-pub fn weave_piece(edit chunk: Chunk, span: Span, low: Size) {
-  spec start = max(low, span.from.position)
-  claim chunk.range == old chunk.range
-  claim every log: List<Entry> {
-    every high in span.to.position..=log.size {
-      if span.is_part_of(log) and (old chunk).was_read_between(log, start, high) {
-        chunk.was_read_between(log, max(low, span.to.position), high)
-      }
-    }
-  }
-
-  if low >= span.to.position { return }
-
-  spec stop = span.to.position
-  prove every log: List<Entry> {
-    every key: AssetKey {
-      every moment in start..=log.size {
-        if span.is_part_of(log) {
-          row_after(source_row(log, moment, key), key, span.entries_after(low))
-              == source_row(log, stop, key)
-            or (moment > stop
-              and row_after(source_row(log, moment, key), key, span.entries_after(low))
-                == source_row(log, moment, key))
-        }
-      }
-    }
-  } by {
-    if span.is_part_of(log) {
-      if moment <= stop {
-        replay_catches_up(log, start, moment, stop, key)
-      } else {
-        replay_goes_part_way(log, start, stop, moment, key)
-      }
-    }
-  }
-
-  chunk.weave(span.entries_after(low))
-}
-
-// The segment for a chunk that was read after the marker at `low`, and before the one that ends the
-// span. Any earlier pieces have been woven in.
-pub fn woven(take span: Span, low: Size, take chunk: Chunk) -> Segment {
-  claim result.span == old span
-  claim result.news is :copied(copied) and copied.range == old chunk.range
-  claim every log: List<Entry> {
-    if (old span).is_part_of(log)
-        and (old chunk).was_read_between(
-          log,
-          max(low, old span.from.position),
-          old span.to.position,
-        ) {
-      result.is_true_to(log)
-    }
-  }
-
-  weave_piece(edit chunk, span, low)
-  Segment { span, news: :copied(chunk) }
 }

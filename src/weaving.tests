@@ -1,5 +1,6 @@
+import ./entries { Cursor, Item }
 import ./inventory { Inventory }
-import ./keys { all_keys }
+import ./keys { KeyRange, all_keys }
 
 fn item(status: Str) -> Item { Item { name: "pump", location: "ICU", status } }
 
@@ -7,6 +8,10 @@ fn inventory_of(entries: [Entry]) -> Inventory {
   var inventory = Inventory.new()
   inventory.apply(entries)
   inventory
+}
+
+fn span_of(log: [Entry], from: Size, to: Size) -> Span {
+  Span { from: Cursor { position: from }, to: Cursor { position: to }, entries: log[from..to] }
 }
 
 test "a read stops just before the first row that doesn't fit, or at the range's end" {
@@ -21,7 +26,7 @@ test "a read stops just before the first row that doesn't fit, or at the range's
 
 test "stale rows give way to updates, deletes and inserts, but only in the range" {
   range = KeyRange { first: 1, last: 5 }
-  var chunk = Chunk { range, rows: Map.of([1, 2, 3], key => (AssetKey(key), item("stale"))) }
+  chunk = Chunk { range, rows: Map.of([1, 2, 3], key => (AssetKey(key), item("stale"))) }
   window: List<Entry> = [
     :put(1, item("new")),
     :put(1, item("newer")),
@@ -31,9 +36,11 @@ test "stale rows give way to updates, deletes and inserts, but only in the range
     :put(6, item("new")),
   ]
 
-  chunk.weave(window)
-  expect chunk.rows == Map.of_pairs([(1, item("newer")), (3, item("stale")), (4, item("new"))])
-  expect Set.of(collisions_in(range, window)).size == 3
+  var weave = Weave.new(chunk, 0)
+  weave.add(span_of(window, 0, window.size))
+  expect weave.chunk.rows
+    == Map.of_pairs([(1, item("newer")), (3, item("stale")), (4, item("new"))])
+  expect weave.collisions() == 3
 }
 
 // With so few keys, changes often collide.
@@ -47,16 +54,23 @@ fn entries_of(changes: [Change]) -> List<Entry> {
   })
 }
 
-test "whenever it was read, a woven chunk has the rows that were there at its high marker" (
+test "whenever it was read, and wherever the log is cut, a woven chunk has its high marker's rows" (
   before_low: List<Change>,
   before_read: List<Change>,
   after_read: List<Change>,
   first: Few,
   extra_rows: Few,
+  cuts: List<u8>,
 ) {
   at_read = inventory_of(entries_of(before_low + before_read))
-  var chunk = at_read.read_chunk(KeyRange { first, last: 4 }, extra_rows + 1)
-  chunk.weave(entries_of(before_read + after_read))
+  chunk = at_read.read_chunk(KeyRange { first, last: 4 }, extra_rows + 1)
+
+  log = entries_of(before_low + before_read + after_read)
+  var weave = Weave.new(chunk, before_low.size), from: Size = 0
+  for to in cuts.map(cut => Int(cut) % (log.size + 1)).sorted() + [log.size] {
+    weave.add(span_of(log, from, to))
+    from = to
+  }
 
   var expected = Map<AssetKey, Item>()
   for change in before_low + before_read + after_read {
@@ -67,5 +81,5 @@ test "whenever it was read, a woven chunk has the rows that were there at its hi
   }
 
   expected.retain((key, _) => chunk.range.first <= key <= chunk.range.last)
-  expect chunk.rows == expected
+  expect weave.chunk.rows == expected
 }
