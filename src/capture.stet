@@ -78,16 +78,18 @@ pub fn Engine.capture(edit self, suspect: KeyRange?) -> io.Lock? {
   spec before = self
   turn = @files.take_turn()
   @table.forget_if_restored(@log)
-  @settle_dispute()
-  if suspect is some(range) { @seal_suspect(range) }
 
-  var count = 0
+  // This goes round again whenever the files have had to be read again.
+  var suspect_to_seal = suspect, count = 0
   loop {
     invariant every log: List<Entry> {
       if reads_back_as(log) and before.reads_from(log) { @reads_from(log) }
     }
 
+    // Any reading of the files can turn up a dispute, and until that's settled, the source may not
+    // continue the copy.
     @settle_dispute()
+    if suspect_to_seal.take() is some(range) { @seal_suspect(range) }
     @log.check_continues(@files.ledger.replica.cursor)
     @follow_log()
     while @files.ledger.replica.pending.ranges.first() is some(wanted)
