@@ -221,8 +221,7 @@ fn Engine.copy_chunk(edit self, wanted: KeyRange) {
 
   (has_begun, cursor) = (@files.ledger.replica.has_begun(), @files.ledger.replica.cursor)
   is_behind = has_begun and pacing.is_far_behind(@log.head().position - cursor.position)
-  bounds = @options.bounds()
-  size = bounds.size_to_use(@files.ledger.chunk_size, is_behind)
+  size = @options.bounds().size_to_use(@files.ledger.chunk_size, is_behind)
 
   // This keeps a long replay out of the time between the markers. But if the copy is behind, as
   // much again would be waiting by the time that it had ended.
@@ -241,39 +240,33 @@ fn Engine.copy_chunk(edit self, wanted: KeyRange) {
     fail error.other("the source's history changed while a chunk was being read")
   }
 
-  var weave = Weave.new(chunk, low.position)
-  last_piece = weave_in_pieces(edit weave, @log.reader(start, high), edit @files)
-  next_chunk_size = bounds.next_size(size, weave.rows_read, weave.collisions())
-  line = chunk_line(weave)
-  @files.append(Segment { ..weave.finish(last_piece), next_chunk_size })
-  Console.print(line)
+  @weave_and_seal(Weave.new(chunk, low.position), @log.reader(start, high), size)
 }
 
-// Weaves in all that the reader has, and seals each piece of it but the last. That one is returned,
-// to be sealed with the chunk.
-fn weave_in_pieces(edit weave: Weave, take reader: BatchReader, edit files: SegmentFiles) -> Span {
+// Weaves in and seals each piece of the log up to the high marker, where the reader ends. The chunk
+// is sealed with the last of them. `size` is the most rows that it could have had.
+fn Engine.weave_and_seal(edit self, take weave: Weave, take reader: BatchReader, size: ChunkSize) {
   proved require reader.at.position <= weave.position <= reader.to.position
 
   spec high = (old reader).to
+  claim identical(@table, old @table)
   claim before SegmentFiles.append(_, segment) {
-    segment.news is :nothing and every log: List<Entry> {
-      if reads_back_as(log) and segment.span.from.position <= log.size { segment.is_true_to(log) }
+    every log: List<Entry> {
+      if reads_back_as(log)
+          and segment.span.from.position <= log.size
+          and (high.position > log.size or (old weave).is_on_the_way_to(log, high.position)) {
+        segment.is_true_to(log)
+      }
     }
   }
 
+  claim before Weave.finish(woven, last_piece) {
+    last_piece.to == high and woven.chunk.range == (old weave).chunk.range
+  }
+
+  claim before Console.print(line) { not line.starts_with("ready") }
   claim if succeeds {
-    result.to == high
-      and weave.position == high.position
-      and weave.chunk.range == old weave.chunk.range
-  }
-
-  claim every log: List<Entry> {
-    if succeeds and reads_back_as(log) and result.from.position <= log.size {
-      result.is_part_of(log)
-        and if (old weave).is_on_the_way_to(log, high.position) {
-          weave.is_on_the_way_to(log, high.position)
-        }
-    }
+    not @files.ledger.replica.pending.has((old weave).chunk.range.first)
   }
 
   spec as_read = weave
@@ -290,8 +283,15 @@ fn weave_in_pieces(edit weave: Weave, take reader: BatchReader, edit files: Segm
 
     piece = reader.next_piece()
     weave.add(piece)
-    if reader.is_done() { return piece }
-    files.append(Segment { span: piece, news: :nothing })
+    if reader.is_done() {
+      line = chunk_line(weave)
+      next_chunk_size = @options.bounds().next_size(size, weave.rows_read, weave.collisions())
+      @files.append(Segment { ..weave.finish(piece), next_chunk_size })
+      Console.print(line)
+      return
+    }
+
+    @files.append(Segment { span: piece, news: :nothing })
   }
 }
 
