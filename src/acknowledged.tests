@@ -1,9 +1,8 @@
 // The copy against what the writers were told. The right answer here comes only from their command
 // lines and the positions that they got back, and not from anything that reads the log.
-import sim
 import tasks
 import server/scenarios { CommandResult, power_loss, run_command, wait }
-import ./helpers { output_of, position_in, with_source }
+import ./helpers { header, output_of, position_in, run_pausing, with_source }
 
 with scenarios
 
@@ -35,7 +34,7 @@ fn expect_as_acknowledged(exported: CommandResult, receipts: [Receipt]) {
   }
 
   count = lines.count(line => line != "")
-  expect exported.stdout == "key,name,location,status\n" + lines.join("")
+  expect exported.stdout == header + lines.join("")
   expect exported.stderr == "ready at position {position}, with {count.with_noun("row", "rows")}\n"
 }
 
@@ -94,16 +93,9 @@ test "every export beside two writers has just what they were told was committed
 test "a write stands, before whichever of a capture's file operations it begins" {
   with_source(() => {
     var receipts: List<Receipt> = [write(1, "first"), write(2, "first")]
-    operation = each(1..=200)
     status = each(some("second"), none)
-    (_, receipt) = sim.pause_at_file_operation(
-      operation,
-      1s,
-      () => output_of("capture live copy"),
-      _ => write(1, status),
-    )
-
-    if operation == 200 { expect receipt is none }  // So no operation was left out.
+    (outcome, receipt) = run_pausing("capture live copy", 200, 1s, () => write(1, status))
+    expect (outcome.exit_code, outcome.stderr) == (0, "")
     if receipt is some(late) { receipts.push(late) }
     expect_as_acknowledged(run_command("export copy"), receipts)
   })

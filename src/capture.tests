@@ -3,7 +3,9 @@ import system
 import server/scenarios {
   read_file_bytes, run_command, set_disk_fault, start_command, wait, write_file,
 }
-import ./helpers { expect_exact_copy, mirror, output_of, refusal_of, with_six_rows, with_source }
+import ./helpers {
+  expect_exact_copy, header, mirror, output_of, refusal_of, with_six_rows, with_source,
+}
 
 with scenarios
 
@@ -149,7 +151,7 @@ test "chunks grow while the source is quiet, shrink while it's busy, and resume 
 
 // Changes a row in the chunk in each way, with 5 MB of other changes after each step.
 fn write_long_backlog() {
-  write_file("rows", "key,name,location,status\n99,{"x".repeat(2_500_000)},b,c\n")
+  write_file("rows", "{header}99,{"x".repeat(2_500_000)},b,c\n")
   for change in ["put live 30 a b c", "delete live 40", "put live 30 d e f"] {
     for command in [change, "load live rows", "load live rows"] { _ = output_of(command) }
   }
@@ -213,12 +215,6 @@ test "a copy refuses a source with another history, whether shorter or longer" {
   })
 }
 
-fn copy_source(from: Str, to: Str) {
-  for name in ["log", "head"] {
-    write_file("{to}/{name}", read_file_bytes("{from}/{name}") else panic("a source has both"))
-  }
-}
-
 test "a chunk isn't sealed if the source is restored to before a row that it read" {
   with_six_rows(() => {
     // A slow disk leaves time to stop the capture between its low marker and its read.
@@ -229,13 +225,14 @@ test "a chunk isn't sealed if the source is restored to before a row that it rea
     set_disk_fault(:ok)
 
     // The stopped run still has the log's lock, so the row goes in by way of a twin.
-    for name in ["backup", "twin"] { copy_source("live", name) }
+    mirror("live", "backup")
+    mirror("live", "twin")
     _ = output_of("put twin 15 ghost ward new")
-    copy_source("twin", "live")
+    mirror("twin", "live")
     capture.signal(:cont)
     wait(1m)
 
-    copy_source("backup", "live")
+    mirror("backup", "live")
     for _ in 0..each(0, 3) { _ = output_of("put live 10 pump ICU broken") }
     expect capture.wait_for_exit(1h) == 1
     expect capture.stderr() == "weave: the source's history changed while a chunk was being read\n"

@@ -1,15 +1,16 @@
 // Compaction, through the whole program.
 import file_details
 import io
-import sim
+import system
 import tasks
 import server/scenarios {
   CommandResult, power_loss, read_file, read_file_bytes, remove_file, run_command, set_disk_fault,
   start_command, wait, write_file,
 }
 import ./helpers {
-  damage, expect_exact_copy, expect_exact_range_or_refusal, mirror, output_of, path_of_segment,
-  refusal_of, segment_bytes, segment_numbers, with_four_segments, with_six_rows, with_source,
+  damage, expect_exact_copy, expect_exact_range_or_refusal, foreign_compacted_segment, header,
+  mirror, output_of, path_of_segment, refusal_of, run_all, run_pausing, segment_bytes,
+  segment_numbers, with_four_segments, with_six_rows, with_source,
 }
 
 with scenarios
@@ -65,7 +66,7 @@ test "no deleted or replaced row is left, and the copy is about as small as a fr
     _ = output_of("compact copy")
     sealed = segment_bytes(5)
     expect not sealed.contains("erased") and not sealed.contains("stale")
-    expect sealed.size <= io.read("fresh/segments/00000001.seg").size + 20
+    expect sealed.size <= segment_bytes(1, "fresh").size + 20
     expect_exact_copy()
   })
 }
@@ -211,19 +212,12 @@ test "it removes nothing if its new segment doesn't read back sound" {
   })
 }
 
-// Runs a command, and does something else just before that file operation of the command's.
-fn run_pausing(command: Str, operation: Int, meanwhile: concurrent fn()) -> CommandResult {
-  (outcome, paused) =
-    sim.pause_at_file_operation(operation, 1h, () => run_command(command), _ => meanwhile())
-  if operation == most_operations { expect paused is none }  // So none was left out.
-  outcome
-}
-
+// No compaction or report here has that many file operations.
 const most_operations = 120
 
 test "it stops removing segments if its new one is taken away" {
   with_four_segments(() => {
-    outcome = run_pausing("compact copy", each(1..=most_operations), () => {
+    (outcome, _) = run_pausing("compact copy", most_operations, 1h, () => {
       if segment_numbers() == [2, 3, 4, 5] { remove_file(path_of_segment(5)) }
     })
 
@@ -234,25 +228,13 @@ test "it stops removing segments if its new one is taken away" {
 
 test "it refuses to give its segment a number that no listing would find" {
   with_four_segments(() => {
-    write_file("copy/segments/999999999999999.seg", "x")
+    write_file(path_of_segment(999_999_999_999_999), "x")
     _ = output_of("capture live copy")
     before = answers()
     expect refusal_of("compact copy").contains("numbers are too high")
     expect answers() == before
     expect_exact_copy()
   })
-}
-
-// A compacted segment with that number, from a copy of another source.
-fn foreign_segment(number: Int) -> List<u8> {
-  _ = output_of("init other")
-  for key in 1..number {
-    _ = output_of("put other {key} ghost ward new")
-    _ = output_of("capture other foreign")
-  }
-
-  _ = output_of("compact foreign")
-  io.read("foreign/segments/{number.zero_pad(8)}.seg")
 }
 
 test "a compacted segment can be lost like any other, and a capture makes up for it" {
@@ -266,7 +248,7 @@ test "a compacted segment can be lost like any other, and a capture makes up for
     match fault {
       "damaged" => damage(path_of_segment(5))
       "missing" => remove_file(path_of_segment(5))
-      else => write_file(path_of_segment(5), foreign_segment(5))
+      else => write_file(path_of_segment(5), foreign_compacted_segment(5))
     }
 
     status = output_of("status copy")
@@ -298,7 +280,7 @@ test "a compacted segment that's repeated doesn't cover a suspect range" {
 test "reports neither wait nor change, wherever a compaction has got to" {
   with_four_segments(() => {
     before = answers()
-    outcome = run_pausing("compact copy", each(1..=most_operations), () => {
+    (outcome, _) = run_pausing("compact copy", most_operations, 1h, () => {
       start = Clock.now()
       expect answers() == before and Clock.now() - start < 1m
     })
@@ -311,15 +293,15 @@ test "wherever a report has got to, a compaction doesn't change it" {
   with_four_segments(() => {
     report = each(reports)
     before = run_command(report)
-    expect before
-      == run_pausing(report, each(1..=most_operations), () => { _ = output_of("compact copy") })
+    (outcome, _) = run_pausing(report, most_operations, 1h, () => output_of("compact copy"))
+    expect outcome == before
   })
 }
 
 test "nor do several, with captures between them" {
   with_four_segments(() => {
     if each(false, true) { _ = output_of("compact copy") }
-    outcome = run_pausing("status copy", each(1..=most_operations), () => {
+    (outcome, _) = run_pausing("status copy", most_operations, 1h, () => {
       for key in [20, 30, 40] {
         _ = output_of("compact copy")
         _ = output_of("delete live {key}")
@@ -359,7 +341,7 @@ test "a replaced segment that can't be read fails nothing" {
 }
 
 fn put_back(number: Int) {
-  write_file(path_of_segment(number), io.read("backup/segments/{number.zero_pad(8)}.seg"))
+  write_file(path_of_segment(number), segment_bytes(number, "backup"))
 }
 
 test "whichever replaced segments are put back, nothing changes, and a compaction removes them" {
@@ -390,7 +372,7 @@ test "a replaced segment doesn't count even if it's further on in the log" {
     mirror("copy", "ahead")
     _ = output_of("recopy live ahead 0..end")
     _ = output_of("compact copy")
-    write_file(path_of_segment(3), io.read("ahead/segments/00000006.seg"))
+    write_file(path_of_segment(3), segment_bytes(6, "ahead"))
     expect output_of("status copy") == ready
 
     // Just before the compacted one, it's a sign that the two have different histories.
@@ -400,10 +382,6 @@ test "a replaced segment doesn't count even if it's further on in the log" {
     _ = output_of("capture live copy")
     expect_exact_copy()
   })
-}
-
-fn run_all(commands: [Text]) {
-  for command in commands { _ = output_of(command) }
 }
 
 // Takes the source and its copy back to a backup, and leaves the copy that's given up in `backup`.
@@ -434,7 +412,7 @@ test "a compacted segment from history that a restore took back is out of order"
 
     expect segment_numbers() == [1, 2, 3]
     _ = output_of("capture live copy")
-    expect run_command("export copy").stdout == "key,name,location,status\n"
+    expect run_command("export copy").stdout == header
     expect_exact_copy()
   })
 }
@@ -453,7 +431,7 @@ test "whichever history the source has kept, a copy that mixes two is refused un
     restore_after(lost)
     run_all(kept)
     for number in 2..=6 {
-      if io.exists("backup/segments/{number.zero_pad(8)}.seg") { put_back(number) }
+      if segment_numbers("backup").has(number) { put_back(number) }
     }
 
     if each(false, true) { remove_file("copy/copy.id") }
@@ -482,11 +460,11 @@ test "a compacted segment goes by the one just before it, even if that isn't bel
     mirror("copy", "backup")
     mirror("copy", "ahead")
     run_all(["recopy live ahead 0..end", "compact copy"])
-    write_file(path_of_segment(3), io.read("ahead/segments/00000006.seg"))
+    write_file(path_of_segment(3), segment_bytes(6, "ahead"))
 
     // Both of these end before segment 3 does, but only one ends where segment 5 does.
     number = each(4, 2)
-    write_file(path_of_segment(4), io.read("backup/segments/0000000{number}.seg"))
+    write_file(path_of_segment(4), segment_bytes(number, "backup"))
     status = output_of("status copy")
     expect if number == 4 { status == ready } else { status.contains("segment 5 is out of order") }
     _ = output_of("capture live copy")
@@ -515,7 +493,7 @@ test "it writes no new id for a copy whose id file is missing or damaged" {
 test "with no id file, a replaced stray that's left first doesn't give the copy its id" {
   with_four_segments(() => {
     lose_id_file()
-    write_file(path_of_segment(3), foreign_segment(3))
+    write_file(path_of_segment(3), foreign_compacted_segment(3))
     _ = output_of("capture live copy")
     mirror("copy", "backup")
     for _ in 0..each(1, 2) {
@@ -534,7 +512,7 @@ test "with no id file, another copy's compacted segment still doesn't replace th
   with_four_segments(() => {
     lose_id_file()
     number = each(5, 7)
-    write_file(path_of_segment(number), foreign_segment(number))
+    write_file(path_of_segment(number), foreign_compacted_segment(number))
     expect output_of("status copy").contains("segment {number} is from another copy")
     _ = output_of("capture live copy")
     expect_exact_copy()
@@ -634,7 +612,7 @@ test "whatever fails, a loss is never cleared before it has been printed" {
 
 // Damages segment 2, and leaves its size and time as they were.
 fn decay() {
-  path: Path = "copy/segments/00000002.seg"
+  path = system.any_path(path_of_segment(2))
   before = io.stat(path) else panic("the copy has that segment")
   io.open_to_write(path).write_at(20, "decay")
   file_details.set_times(path, before.modified, before.modified)
@@ -704,9 +682,8 @@ fn Step.happen(self) {
     :remove(pick) => remove_file(path_of_segment(numbers[pick % numbers.size]))
     :back_up => if not numbers.is_empty() { mirror("copy", "backup") }
     :put_back(pick) => {
-      names = io.list_names("backup/segments")
-      name = names[pick % names.size]
-      io.copy_file("backup/segments/{name}", "copy/segments/{name}")
+      saved = segment_numbers("backup")
+      put_back(saved[pick % saved.size])
     }
   }
 }

@@ -1,17 +1,16 @@
-import bytes
-import server/scenarios { CommandResult, read_file_bytes, run_command, write_file }
+import server/scenarios { CommandResult, run_command, write_file }
 import ./entries { Item }
-import ./helpers { damage, expect_exact_copy, output_of, refusal_of, with_six_rows, with_source }
-import ./seal
-import ./segments { Segment }
+import ./helpers {
+  damage, expect_exact_copy, output_of, path_of_segment, refusal_of, segment_bytes, with_six_rows,
+  with_source,
+}
+import ./segments { seal_up, unseal }
 
 with scenarios
 
 // Gives the first chunk a wrong row, a missing one and an extra one, under a good seal.
 fn forge_first_segment() {
-  path = "copy/segments/00000001.seg"
-  sealed = read_file_bytes(path) else panic("the copy has a segment")
-  var segment = bytes.try_decode<Segment>(seal.open(sealed) else []) else panic("it's sound")
+  var segment = unseal(segment_bytes(1)) else panic("it's sound")
   if edit segment.news is :copied(chunk) {
     for key in [20, 45] {
       chunk.rows[key] = Item { name: "ghost", location: "", status: "" }
@@ -20,7 +19,7 @@ fn forge_first_segment() {
     _ = chunk.rows.swap_remove(30)
   }
 
-  write_file(path, seal.close(bytes.encode(segment)))
+  write_file(path_of_segment(1), seal_up(segment))
 }
 
 test "verify finds wrong, missing and extra rows, and a recopy of its range mends them" {
@@ -87,7 +86,7 @@ test "a recopy from a damaged source leaves a good copy as it was" {
 test "a segment that can't be read at all fails the command, which names its file" {
   with_six_rows(() => {
     _ = output_of("capture live copy")
-    write_file("copy/segments/00000002.seg/stray", "")
+    write_file("{path_of_segment(2)}/stray", "")
     command = each(
       "status copy",
       "export copy",
@@ -108,7 +107,7 @@ test "no command says \"ready\" anywhere in its output, unless every key is cove
     match each(0..3) {
       0 => {}
       1 => _ = output_of("recopy live copy 30 --chunks 0")
-      else => write_file("copy/segments/00000001.seg", "x")
+      else => write_file(path_of_segment(1), "x")
     }
 
     outcome = run_command(

@@ -1,7 +1,7 @@
 // The whole program against kills, power cuts, failing disks and other runs.
 import tasks
-import server/scenarios { power_loss, read_file_bytes, run_command, start_command, wait }
-import ./helpers { expect_exact_copy, output_of, recovery_notice, with_six_rows }
+import server/scenarios { power_loss, run_command, start_command, wait }
+import ./helpers { expect_exact_copy, output_of, recovery_notice, segment_bytes, with_six_rows }
 
 with scenarios
 
@@ -27,14 +27,13 @@ test "a killed capture resumes after its last sealed chunk" {
     wait(3m)
     capture.signal(:kill)
     _ = capture.wait_for_exit(1s)
-    sealed = read_file_bytes("copy/segments/00000001.seg")
-    expect sealed is not none
+    sealed = segment_bytes(1)
     expect output_of("status copy") == "not ready at position 8, with keys 30..end to copy\n"
 
     // The killed run's low marker is in the log, with no high one.
     _ = output_of("delete live 30")
     expect output_of("capture live copy").starts_with("chunk 30..end: 3 read, 0 collided\n")
-    expect read_file_bytes("copy/segments/00000001.seg") == sealed
+    expect segment_bytes(1) == sealed
     expect_exact_copy()
   })
 }

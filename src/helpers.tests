@@ -1,5 +1,6 @@
 // Helpers for the tests that run the real main on a simulated machine.
 import io
+import sim
 import server/scenarios { CommandResult, read_file_bytes, run_command, write_file }
 import ./background_stops { BackgroundStops }
 import ./main
@@ -16,6 +17,9 @@ NoTerminal is BackgroundStops {
 fn run_main() -> u8 {
   with BackgroundStops = NoTerminal {} { main.main() }
 }
+
+// The first line of a load, a dump or an export.
+pub const header = "key,name,location,status\n"
 
 // Runs a scene on a machine that has an empty source, in the folder `live`.
 pub fn with_source(scene: fn()) {
@@ -39,19 +43,43 @@ pub fn refusal_of(command: Str) -> Text {
   outcome.stderr
 }
 
+pub fn run_all(commands: [Text]) {
+  for command in commands { _ = output_of(command) }
+}
+
+// Runs a command, and pauses it just before one of its file operations, to run `meanwhile`. The
+// test is repeated for each operation up to `most`. The second result is none if the command ended
+// first.
+pub fn run_pausing<R>(
+  command: Str,
+  most: Int,
+  patience: Duration,
+  meanwhile: concurrent fn() -> R,
+) -> (CommandResult, R?) {
+  operation = each(1..=most)
+  (outcome, other) =
+    sim.pause_at_file_operation(operation, patience, () => run_command(command), _ => meanwhile())
+  if operation == most { expect other is none }  // So no operation was left out.
+  (outcome, other)
+}
+
 // Runs a scene whose source has six rows, with the keys 10, 20 and so on, at position 6.
 pub fn with_six_rows(scene: fn()) {
   with_source(() => {
     rows = [10, 20, 30, 40, 50, 60].map(key => "{key},pump,ICU,ready\n").join("")
-    expect run_command("load live -", input: "key,name,location,status\n{rows}").exit_code == 0
+    expect run_command("load live -", input: "{header}{rows}").exit_code == 0
     scene()
   })
 }
 
-pub fn path_of_segment(number: Int) -> Text { "copy/segments/{number.zero_pad(8)}.seg" }
+pub fn bytes_of(path: Str) -> List<u8> { read_file_bytes(path) else panic("there's such a file") }
 
-pub fn segment_bytes(number: Int) -> List<u8> {
-  read_file_bytes(path_of_segment(number)) else panic("the copy has that segment")
+pub fn path_of_segment(number: Int, folder: Str = "copy") -> Text {
+  "{folder}/segments/{number.zero_pad(8)}.seg"
+}
+
+pub fn segment_bytes(number: Int, folder: Str = "copy") -> List<u8> {
+  bytes_of(path_of_segment(number, folder))
 }
 
 // Segments 1, 3 and 4 are chunks. Segment 2 deletes a row that's in the first.
@@ -64,14 +92,14 @@ pub fn with_four_segments(scene: fn()) {
   })
 }
 
-// The numbers of the segments in the copy's folder.
-pub fn segment_numbers() -> List<Int> {
-  io.list_names("copy/segments").filter_map(name => (try name.strip_suffix(".seg")).to_int())
+// The numbers of the segments in a copy's folder.
+pub fn segment_numbers(folder: Path = "copy") -> List<Int> {
+  io.list_names("{folder}/segments").filter_map(name => (try name.strip_suffix(".seg")).to_int())
 }
 
 // Flips a bit of one byte in a file. In a log, the default is in the first frame's batch.
 pub fn damage(path: Str, at: Size = 20) {
-  var contents = read_file_bytes(path) else panic("there's such a file")
+  var contents = bytes_of(path)
   contents[at] ^= 0x40
   write_file(path, contents)
 }
@@ -89,12 +117,34 @@ pub fn mirror(from: Path, to: Path) {
   }
 }
 
+// Makes `foreign`, a copy of another source, whose log is shorter than `live`'s or longer.
+fn capture_foreign() {
+  run_all(["init other", "churn other --commits 1 --batch {each(1, 50)}", "capture other foreign"])
+}
+
+// Three segments from such a copy. The first and the third each cover every key.
+pub fn foreign_segments() -> List<List<u8>> {
+  capture_foreign()
+  _ = output_of("recopy other foreign 0..end")
+  [1, 2, 3].map(number => segment_bytes(number, "foreign"))
+}
+
+// A compacted segment from such a copy, with that number.
+pub fn foreign_compacted_segment(number: Int) -> List<u8> {
+  capture_foreign()
+  for key in 2..number {
+    run_all(["put other {key} ghost ward new", "capture other foreign"])
+  }
+
+  _ = output_of("compact foreign")
+  segment_bytes(number, "foreign")
+}
+
 // Expects a copy to be ready, and to equal the source at the position that it states.
 pub fn expect_exact_copy(folder: Str = "copy") {
   exported = run_command("export {folder}")
-  expect exported.exit_code == 0
-  stated = exported.stderr.strip_prefix("ready at position ") else panic("it states no position")
-  position = stated.cut(',').0.to_int() else panic("a position is a number")
+  expect exported.exit_code == 0 and exported.stderr.starts_with("ready at position ")
+  position = position_in(exported.stderr)
   expect exported.stdout == output_of("dump live --at {position}")
   expect exported.stdout == replayed(output_of("log live"), position)
 }
@@ -127,7 +177,7 @@ pub fn expect_exact_range_or_refusal(first: Int, last: Int) {
 
 pub fn export_of(verdict: Str, position: Int, rows: [Text]) -> CommandResult {
   CommandResult {
-    stdout: "key,name,location,status\n" + rows.join(""),
+    stdout: header + rows.join(""),
     stderr: "{verdict} at position {position}, with {rows.size.with_noun("row", "rows")}\n",
   }
 }
@@ -154,7 +204,7 @@ fn replayed(log: Str, position: Int) -> Text {
     lines[number] = if kind == "put" { "{line.cut_text(",put,").1 else ""}\n" } else { "" }
   }
 
-  "key,name,location,status\n" + lines.keys().sorted().map(number => lines[number]).join("")
+  header + lines.keys().sorted().map(number => lines[number]).join("")
 }
 
 // What a command should say if it has kept that many commits from beyond the head.

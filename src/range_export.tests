@@ -2,13 +2,11 @@
 import io
 import server/scenarios { CommandResult, remove_file, run_command, start_command, wait }
 import ./helpers {
-  damage, export_of, output_of, path_of_segment, refused_for, with_four_segments, with_six_rows,
-  with_source,
+  damage, export_of, header, output_of, path_of_segment, refused_for, with_four_segments,
+  with_six_rows, with_source,
 }
 
 with scenarios
-
-const header = "key,name,location,status\n"
 
 fn export_keys(range: Str) -> CommandResult { run_command("export copy --keys {range}") }
 

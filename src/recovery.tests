@@ -1,17 +1,15 @@
 // Commits that lie beyond the source's head, because it was put back or their writer failed.
-import sim
 import tasks
 import server/scenarios {
   CommandResult, DiskFault, check_concurrent, main_host, power_loss, read_file_bytes, run_command,
   set_disk_fault, start_command, wait, write_file,
 }
-import ./helpers { damage, expect_exact_copy, output_of, recovery_notice, refusal_of, with_source }
+import ./helpers {
+  bytes_of, damage, expect_exact_copy, header, output_of, recovery_notice, refusal_of, run_pausing,
+  with_source,
+}
 
 with scenarios
-
-const header = "key,name,location,status\n"
-
-fn bytes_of(path: Str) -> List<u8> { read_file_bytes(path) else panic("there's such a file") }
 
 // Puts a row for each key, and then puts back the head from before them.
 fn put_beyond_head(keys: [Int]) {
@@ -197,15 +195,8 @@ test "an old head loses nothing, before whichever of a capture's file operations
   with_source(() => {
     old_head = bytes_of("live/head")
     for key in [1, 2] { _ = output_of("put live {key} a b c") }
-    operation = each(1..=200)
-    (outcome, restore) = sim.pause_at_file_operation(
-      operation,
-      1s,
-      () => run_command("capture live copy"),
-      _ => write_file("live/head", old_head),
-    )
-
-    if operation == 200 { expect restore is none }  // So no operation was left out.
+    (outcome, _) =
+      run_pausing("capture live copy", 200, 1s, () => write_file("live/head", old_head))
     expect run_command("delete live 1").exit_code == 0
 
     // A capture goes by the head as it reads, so it may have had to stop.
@@ -356,15 +347,10 @@ test "nor does it if any two changes to the disk fail in a row, and then perhaps
 test "a recovery loses nothing if the system forgets the unsynced commit partway through" {
   with_commits_to_recover(() => {
     if each(false, true) { set_free_bytes(10_000) }
-    operation = each(1..=150)
-    (put, forgotten) = sim.pause_at_file_operation(
-      operation,
-      1s,
-      () => run_command("put live 3 a b c"),
-      _ => main_host().edit_disk((edit disk) => disk.drop_cache()),
-    )
+    (put, _) = run_pausing("put live 3 a b c", 150, 1s, () => {
+      main_host().edit_disk((edit disk) => disk.drop_cache())
+    })
 
-    if operation == 150 { expect forgotten is none }  // So no operation was left out.
     expect_all_acknowledged_kept(put)
   })
 }

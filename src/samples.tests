@@ -2,7 +2,7 @@
 // seals and names around those.
 import codec
 import server/scenarios { write_file }
-import ./helpers { expect_exact_copy, output_of, with_source }
+import ./helpers { expect_exact_copy, header, output_of, with_source }
 
 with scenarios
 
@@ -30,7 +30,7 @@ test "a source and a copy from an earlier build still read, and carry on" {
       "058387ab02c745dd1f61598d9b41896ad3188c0461c1882302c0f7fc993bb025efd47ff6",
     ])
 
-    expect output_of("dump live") == "key,name,location,status\n1,Röntgen,ICU,ready\n"
+    expect output_of("dump live") == "{header}1,Röntgen,ICU,ready\n"
     expect output_of("status copy") == "ready at position 5, with 1 row\n"
     if each(false, true) {
       expect output_of("compact copy") == "ready at position 5, with 1 row\ncompacted 2 segments\n"

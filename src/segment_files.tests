@@ -5,8 +5,8 @@ import server/scenarios {
   read_file_bytes, remove_file, run_command, start_command, wait, write_file,
 }
 import ./helpers {
-  damage, expect_exact_copy, mirror, output_of, path_of_segment, refusal_of, segment_bytes,
-  with_four_segments, with_six_rows,
+  damage, expect_exact_copy, foreign_segments, mirror, output_of, path_of_segment, refusal_of,
+  segment_bytes, with_four_segments, with_six_rows,
 }
 import ./ledger { Fault }
 
@@ -80,18 +80,6 @@ test "an old segment that's repeated doesn't cover a suspect range, or take the 
       segment 3 is out of order, so only later chunks count
 
       """
-  })
-}
-
-// Makes a copy of another source, whose log is shorter than `live`'s or longer. Its first and third
-// segments each cover every key. Returns the three of them.
-fn foreign_segments() -> List<List<u8>> {
-  _ = output_of("init other")
-  _ = output_of("churn other --commits 1 --batch {each(1, 50)}")
-  _ = output_of("capture other foreign")
-  _ = output_of("recopy other foreign 0..end")
-  [1, 2, 3].map(number => {
-    read_file_bytes("foreign/segments/0000000{number}.seg") else panic("it has three segments")
   })
 }
 
@@ -200,10 +188,10 @@ test "a copy from before segments had ids carries on, and still refuses a stray 
 }
 
 // Makes a copy as a build from before segments had ids would have.
-fn capture_without_ids(source: Str, folder: Path) {
+fn capture_without_ids(source: Str, folder: Str) {
   _ = output_of("capture {source} {folder}")
-  io.remove("{folder}/copy.id")
-  io.update("{folder}/segments/00000001.seg", sealed => without_id(sealed else []))
+  remove_file("{folder}/copy.id")
+  write_file(path_of_segment(1, folder), without_id(segment_bytes(1, folder)))
 }
 
 test "such a copy refuses another's compacted segment too" {
@@ -219,7 +207,7 @@ test "such a copy refuses another's compacted segment too" {
     _ = output_of("delete live 10")
     _ = output_of("capture live copy")
     write_file(path_of_segment(2), without_id(segment_bytes(2)))
-    write_file(path_of_segment(3), io.read("foreign/segments/00000003.seg"))
+    write_file(path_of_segment(3), segment_bytes(3, "foreign"))
     expect output_of("status copy")
       .ends_with("segment 3 is out of order, so only later chunks count\n")
   })
@@ -250,7 +238,7 @@ test "other files beside the segments are left out" {
 
 test "so is one whose number no copy could reach" {
   with_four_segments(() => {
-    write_file("copy/segments/72057594037927936.seg", "x")
+    write_file(path_of_segment(72_057_594_037_927_936), "x")
     expect output_of("status copy") == "ready at position 13, with 5 rows\n"
   })
 }
@@ -361,7 +349,7 @@ fn Event.happen(self) {
     :suspect => _ = output_of("recopy live copy 20..30 --chunks 0")
     :capture => _ = output_of("capture live copy")
     :damage(number) => write_file(path_of_segment(number), "x")
-    :remove(number) => io.remove("copy/segments/{segment_folder.name_of(number)}")
+    :remove(number) => remove_file(path_of_segment(number))
     :repeat(from, to) => if read_file_bytes(path_of_segment(from)) is some(sealed) {
       write_file(path_of_segment(to), sealed)
     }
@@ -415,7 +403,7 @@ test "a folder that can be listed but not entered fails a report, and a follower
     follower = start_command("capture live copy --follow 1m")
     wait(10s)
     file_details.chmod("copy/segments", 0o600)
-    expect refusal_of("status copy").contains("copy/segments/00000001.seg")
+    expect refusal_of("status copy").contains(path_of_segment(1))
     expect follower.wait_for_exit(5m) == 1
   })
 }

@@ -2,7 +2,7 @@ import system
 import server/scenarios {
   check_all_or_nothing, check_concurrent, read_file_bytes, remove_file, run_command, write_file,
 }
-import ./helpers { damage, output_of, refusal_of, with_source }
+import ./helpers { bytes_of, damage, header, output_of, refusal_of, with_source }
 
 with scenarios
 
@@ -18,8 +18,6 @@ test "the log lists each change in order" {
       """
   })
 }
-
-const header = "key,name,location,status\n"
 
 test "a dump shows the rows in key order, at any position" {
   with_source(() => {
@@ -103,7 +101,7 @@ test "damage to any byte of the source is reported" (in_head: Bool, at: u16, is_
     _ = output_of("put live 1 a b c")
     _ = output_of("delete live 1")
     path = if in_head { "live/head" } else { "live/log" }
-    var contents = read_file_bytes(path) else panic("a source has both files")
+    var contents = bytes_of(path)
     index = Int(at) % contents.size
     if is_cut { contents.truncate(index) } else { contents[index] ^= 0x40 }
     write_file(path, contents)
@@ -119,7 +117,7 @@ test "no write is acknowledged on top of damage to any byte of the log, or a cut
     command = each("put live 2 d e f", "delete live 1", "load live rows", "churn live --commits 1")
     is_cut = each(false, true)
 
-    sound = read_file_bytes("live/log") else panic("a source has a log")
+    sound = bytes_of("live/log")
     for at in 0..sound.size {
       write_file("live/log", if is_cut { sound[..at] } else { sound[..] })
       if not is_cut { damage("live/log", at) }
