@@ -1,7 +1,9 @@
 // Helpers for the tests that run the real main on a simulated machine.
+import file_details
 import io
 import sim
-import server/scenarios { CommandResult, read_file_bytes, run_command, write_file }
+import system
+import server/scenarios { CommandResult, read_file_bytes, remove_file, run_command, write_file }
 import ./background_stops { BackgroundStops }
 import ./main
 
@@ -92,6 +94,20 @@ pub fn with_four_segments(scene: fn()) {
   })
 }
 
+// The status of that copy.
+pub const ready_at_13 = "ready at position 13, with 5 rows\n"
+
+// The copy is ready, but segment 1 is damaged, 2 and 5 are missing, and 6 is out of order.
+pub fn with_losses_made_good(scene: fn()) {
+  with_four_segments(() => {
+    write_file(path_of_segment(6), segment_bytes(1))
+    damage(path_of_segment(1))
+    remove_file(path_of_segment(2))
+    _ = output_of("capture live copy")
+    scene()
+  })
+}
+
 // The numbers of the segments in a copy's folder.
 pub fn segment_numbers(folder: Path = "copy") -> List<Int> {
   io.list_names("{folder}/segments").filter_map(name => (try name.strip_suffix(".seg")).to_int())
@@ -102,6 +118,15 @@ pub fn damage(path: Str, at: Size = 20) {
   var contents = bytes_of(path)
   contents[at] ^= 0x40
   write_file(path, contents)
+}
+
+// Damages segment 2, and leaves its size and time as they were.
+pub fn decay() {
+  path = system.any_path(path_of_segment(2))
+  before = io.stat(path) else panic("the copy has that segment")
+  io.open_to_write(path).write_at(20, "decay")
+  file_details.set_times(path, before.modified, before.modified)
+  expect io.stat(path) == before
 }
 
 // Makes one folder hold just what another does, as a backup or a restore would.
@@ -115,6 +140,11 @@ pub fn mirror(from: Path, to: Path) {
       io.copy_file("{from}/{entry.name}", "{to}/{entry.name}")
     }
   }
+}
+
+// Copies a segment from the folder `backup` into the copy.
+pub fn put_back(number: Int) {
+  write_file(path_of_segment(number), segment_bytes(number, "backup"))
 }
 
 // Makes `foreign`, a copy of another source, whose log is shorter than `live`'s or longer.
@@ -139,6 +169,16 @@ pub fn foreign_compacted_segment(number: Int) -> List<u8> {
   _ = output_of("compact foreign")
   segment_bytes(number, "foreign")
 }
+
+// The commands that only read a copy.
+pub const reports: List<Text> = [
+  "status copy",
+  "export copy",
+  "export copy --keys 5..35",
+  "verify live copy",
+]
+
+pub fn answers() -> List<CommandResult> { reports.map(report => run_command(report)) }
 
 // Expects a copy to be ready, and to equal the source at the position that it states.
 pub fn expect_exact_copy(folder: Str = "copy") {
