@@ -4,7 +4,7 @@ import ./helpers { output_of, with_source }
 
 with scenarios
 
-test "a seed repeats its puts and deletes" {
+test "a churn with the same seed makes the same puts and deletes" {
   with_source(() => {
     _ = output_of("init twin")
     for source in ["live", "twin"] {
@@ -29,7 +29,7 @@ test "three writers at once lose none of each other's changes" {
   })
 }
 
-test "a batch of over a million is a wrong command line, and commits nothing" {
+test "a churn's batch of over a million is a wrong command line, and commits nothing" {
   with_source(() => {
     outcome = run_command("churn live --commits 1 --batch {each(1_000_000_000_000, 1_000_001)}")
     expect (outcome.exit_code, outcome.stdout) == (2, "")

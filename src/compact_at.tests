@@ -68,7 +68,7 @@ test "a follower reports a loss before it compacts it away, and lets others in a
   })
 }
 
-test "it lets others in after a first round that compacts, too" {
+test "a follower lets other runs in after a first round that compacts" {
   with_four_segments(() => {
     follower = start_command("capture live copy --follow 1h --compact-at 4")
     wait(10s)

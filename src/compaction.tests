@@ -12,7 +12,7 @@ import ./helpers {
 
 with scenarios
 
-test "exactly one segment remains, with the next number, and every report is as it was" {
+test "a compaction leaves one segment, with the next number, and every report as it was" {
   with_four_segments(() => {
     before = answers()
     expect output_of("compact copy") == "{ready_at_13}compacted 4 segments\n"
@@ -26,7 +26,7 @@ test "exactly one segment remains, with the next number, and every report is as 
   })
 }
 
-test "it needs no source, and leaves alone what isn't a segment" {
+test "a compaction needs no source, and leaves alone what isn't a segment" {
   with_four_segments(() => {
     io.remove_tree("live")
     others = ["notes", "7.seg", "00000000.seg", "00000002.seg.bak", "old/00000001.seg"]
@@ -39,7 +39,7 @@ test "it needs no source, and leaves alone what isn't a segment" {
   })
 }
 
-test "no deleted or replaced row is left, and the copy is about as small as a fresh one" {
+test "a compacted copy has no deleted or replaced row, and is about as small as a fresh one" {
   with_source(() => {
     for change in ["put live 1 erased a b", "put live 2 stale a b", "delete live 1"] {
       _ = output_of(change)
@@ -56,7 +56,7 @@ test "no deleted or replaced row is left, and the copy is about as small as a fr
   })
 }
 
-test "a copy that isn't ready is refused and left untouched" {
+test "a compaction refuses a copy that isn't ready, and leaves it untouched" {
   with_four_segments(() => {
     if each(true, false) {
       damage(path_of_segment(2))
@@ -72,7 +72,7 @@ test "a copy that isn't ready is refused and left untouched" {
   })
 }
 
-test "losses are reported one last time, and their segments are removed" {
+test "a compaction reports losses one last time, and removes their segments" {
   with_losses_made_good(() => {
     status = output_of("status copy")
     expect status.lines().size == 5 and segment_numbers() == [1, 3, 4, 6, 7]
@@ -101,7 +101,7 @@ test "a single segment is only compacted if there's a loss" {
   })
 }
 
-test "later runs go on as they would have, with the same chunk sizes" {
+test "after a compaction, runs go on as they would have, with the same chunk sizes" {
   with_source(() => {
     _ = output_of("churn live --commits 1 --batch 200 --keys 100")
     _ = output_of("capture live copy --min-chunk 2 --max-chunk 16")
@@ -136,7 +136,7 @@ test "whatever fails in a compaction, no answer changes, and the next one finish
   })
 }
 
-test "on a full disk it fails, and removes nothing" {
+test "a compaction fails on a full disk, and removes nothing" {
   with_four_segments(() => {
     before = answers()
     set_disk_fault(:full)
@@ -147,7 +147,7 @@ test "on a full disk it fails, and removes nothing" {
   })
 }
 
-test "it removes nothing if its new segment doesn't read back sound" {
+test "a compaction removes nothing if its new segment doesn't read back sound" {
   with_four_segments(() => {
     set_disk_fault(:slow(1s))
     compact = start_command("compact copy")
@@ -158,7 +158,7 @@ test "it removes nothing if its new segment doesn't read back sound" {
   })
 }
 
-test "it refuses to give its segment a number that no listing would find" {
+test "a compaction refuses to give its segment a number that no listing would find" {
   with_four_segments(() => {
     write_file(path_of_segment(999_999_999_999_999), "x")
     _ = output_of("capture live copy")

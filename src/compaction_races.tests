@@ -12,7 +12,7 @@ with scenarios
 // No compaction or report here has that many file operations.
 const most_operations = 120
 
-test "it waits its turn, and goes by the copy as it is then" {
+test "a compaction waits its turn, and goes by the copy as it is then" {
   with_six_rows(() => {
     capture = start_command("capture live copy --max-chunk 2 --row-time 1m")
     wait(3m)
@@ -34,7 +34,7 @@ test "a copy that decays while a compaction waits its turn is refused" {
   })
 }
 
-test "a follower lets it in, and carries on without copying a range again" {
+test "a follower lets a compaction in, and carries on without copying a range again" {
   with_four_segments(() => {
     follower = start_command("capture live copy --follow 1m")
     wait(10s)
@@ -52,7 +52,7 @@ test "a follower lets it in, and carries on without copying a range again" {
   })
 }
 
-test "it stops removing segments if its new one is taken away" {
+test "a compaction stops removing segments if its new one is taken away" {
   with_four_segments(() => {
     (outcome, _) = run_pausing("compact copy", most_operations, 1h, () => {
       if segment_numbers() == [2, 3, 4, 5] { remove_file(path_of_segment(5)) }
@@ -84,7 +84,7 @@ test "wherever a report has got to, a compaction doesn't change it" {
   })
 }
 
-test "nor do several, with captures between them" {
+test "status is right even if several compactions and captures overtake it" {
   with_four_segments(() => {
     if each(false, true) { _ = output_of("compact copy") }
     (outcome, _) = run_pausing("status copy", most_operations, 1h, () => {

@@ -36,7 +36,7 @@ test "a copy whose id file is missing or damaged goes by its first segment's id"
   })
 }
 
-test "it writes no new id for a copy whose id file is missing or damaged" {
+test "a compaction writes no new id for a copy whose id file is missing or damaged" {
   with_four_segments(() => {
     lose_id_file()
     id_file = read_file_bytes("copy/copy.id")
@@ -109,7 +109,7 @@ fn capture_without_ids(source: Str, folder: Str) {
   write_file(path_of_segment(1, folder), without_id(segment_bytes(1, folder)))
 }
 
-test "such a copy refuses another's compacted segment too" {
+test "a copy from before segments had ids refuses another such copy's compacted segment" {
   with_six_rows(() => {
     capture_without_ids("live", "copy")
     _ = output_of("init other")
@@ -128,7 +128,7 @@ test "such a copy refuses another's compacted segment too" {
   })
 }
 
-test "but not its own, when a stray that it replaced is all that's left before it" {
+test "a copy from before segments had ids believes its compacted segment after a replaced stray" {
   with_six_rows(() => {
     capture_without_ids("live", "copy")
     stray = without_id(foreign_segments()[0])

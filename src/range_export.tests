@@ -22,7 +22,7 @@ fn expect_copied(range: Str, position: Int, keys: [Int]) {
   expect export_keys(range) == export_of("keys {range} copied", position, pumps(keys))
 }
 
-test "a block is refused until it has been copied, and is then printed alone" {
+test "a range's export is refused until it has been copied, and then has just its rows" {
   with_source(() => {
     (bed, ventilator) = ("299,Bed,Ward 3,cleaning\n", "200,Ventilator,\"Ward 3, bay 2\",in use\n")
     input = "{header}{bed}101,Infusion pump,ICU,ready\n300,Monitor,Theatre 1,ready\n{ventilator}"
@@ -76,14 +76,14 @@ test "a range of a copy that isn't ready is only said to be copied" {
   })
 }
 
-test "a range that recopy wouldn't take is a wrong command line" {
+test "exporting a range that recopy wouldn't take is a wrong command line" {
   with_four_segments(() => {
     outcome = export_keys(each("299..200", "", "10..", "..20", "-1", "1,2", "9223372036854775808"))
     expect outcome.exit_code == 2 and outcome.stdout == "" and outcome.stderr.contains("--keys")
   })
 }
 
-test "both ends are included, even the lowest and highest keys, and it needs no source" {
+test "a range's export has both ends, even the lowest and highest keys, and needs no source" {
   with_six_rows(() => {
     highest = Int.max_value()
     for key in [0, highest] { _ = output_of("put live {key} pump ICU ready") }
@@ -99,7 +99,7 @@ test "both ends are included, even the lowest and highest keys, and it needs no 
   })
 }
 
-test "only the suspect keys inside the range hold it up, even if they have no rows" {
+test "only the suspect keys inside a range hold up its export, even if they have no rows" {
   with_six_rows(() => {
     _ = output_of("capture live copy")
     for range in ["55..end", "15..25", "26"] {
@@ -115,7 +115,7 @@ test "only the suspect keys inside the range hold it up, even if they have no ro
   })
 }
 
-test "a refusal gives every part, though they're more than a log line usually holds" {
+test "a refused export lists every range still to copy, even more than a log line usually holds" {
   with_four_segments(() => {
     parts = List.filled_by(30, step => "{(1 << 62) + 2 * step}..{(1 << 62) + 2 * step}")
     for part in parts { _ = output_of("recopy live copy {part} --chunks 0") }

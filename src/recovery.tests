@@ -331,7 +331,7 @@ test "whatever fails in a recovery on a nearly full disk, the next one needs no 
   })
 }
 
-test "nor does it if any two changes to the disk fail in a row, and then perhaps the power" {
+test "a nearly full disk still takes a recovery after two failures in a row, or a power cut too" {
   with_commits_to_recover(() => {
     set_free_bytes(10_000)
     earlier = each(0..=40)

@@ -94,7 +94,7 @@ test "a sound segment from a copy of another source is reported, and never belie
   })
 }
 
-test "nor is one believed after a gap, damage or another like it" {
+test "another copy's segment isn't believed after a gap, damage or another like it" {
   with_six_rows(() => {
     _ = output_of("capture live copy")
     foreign = foreign_segments()
@@ -109,7 +109,7 @@ test "nor is one believed after a gap, damage or another like it" {
   })
 }
 
-test "nor is one that takes the place of a copy's only segment" {
+test "another copy's segment isn't believed in the place of a copy's only segment" {
   with_six_rows(() => {
     _ = output_of("capture live copy")
     write_file(path_of_segment(1), foreign_segments()[0])
@@ -150,7 +150,7 @@ test "other files beside the segments are left out" {
   })
 }
 
-test "so is one whose number no copy could reach" {
+test "a segment's file is left out if no copy could reach its number" {
   with_four_segments(() => {
     write_file(path_of_segment(72_057_594_037_927_936), "x")
     expect output_of("status copy") == "ready at position 13, with 5 rows\n"

@@ -21,6 +21,6 @@ test "a walk starts again if its listing had none of the files that are left" {
   expect found_with([2, 3], [5]) is none
 }
 
-test "and if it only reached replaced files that had been put back" {
+test "a walk starts again if it only reached replaced files that had been put back" {
   expect found_with([1, 2, 3], [1, 5]) is none
 }

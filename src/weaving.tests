@@ -14,7 +14,7 @@ fn span_of(log: [Entry], from: Size, to: Size) -> Span {
   Span { from: Cursor { position: from }, to: Cursor { position: to }, entries: log[from..to] }
 }
 
-test "a read stops just before the first row that doesn't fit, or at the range's end" {
+test "a chunk's read stops just before the first row that doesn't fit, or at the range's end" {
   inventory = inventory_of([3, 10, 20].map(key => Entry.put(key, item("ready"))))
   chunk = inventory.read_chunk(all_keys, 2)
   expect chunk.range == KeyRange { first: 0, last: 19 } and chunk.rows.keys() == [3, 10]
@@ -24,7 +24,7 @@ test "a read stops just before the first row that doesn't fit, or at the range's
   expect inventory.read_chunk(between, 1) == Chunk { range: between, rows: Map() }
 }
 
-test "stale rows give way to updates, deletes and inserts, but only in the range" {
+test "a chunk's stale rows give way to updates, deletes and inserts, but only in its range" {
   range = KeyRange { first: 1, last: 5 }
   chunk = Chunk { range, rows: Map.of([1, 2, 3], key => (AssetKey(key), item("stale"))) }
   window: List<Entry> = [
