@@ -2,11 +2,12 @@
 # A capture has a minute to get ready beside a writer that never rests. That depends on the machine,
 # so it's not for the gate. Run it in an empty folder on a real disk, with the program in PROGRAM.
 set -eu
+. "$(dirname "$0")/../test/helpers.sh"
 
 for _ in 1 2 3; do
   rm -rf live copy
   "$PROGRAM" init live
-  (echo key,name,location,status; seq -f '%.0f,Pump,ICU,ready' 0 99999) | "$PROGRAM" load live -
+  pumps 0 99999 | "$PROGRAM" load live -
 
   # The writer stops by itself, even if this script is killed.
   timeout 70 "$PROGRAM" churn live --commits 1000000 --keys 100000 --batch 1000 &
@@ -18,7 +19,5 @@ for _ in 1 2 3; do
   wait $writer 2> /dev/null || true
   trap - EXIT
 
-  "$PROGRAM" export copy > exported 2> stated
-  position=$(sed 's/^ready at position \([0-9]*\),.*/\1/' stated)
-  "$PROGRAM" dump live --at "$position" | cmp - exported
+  expect_exact_copy
 done

@@ -1,19 +1,13 @@
 #!/bin/sh
 # Stops a real capture while millions of changes go by, and looks at its memory once it has resumed.
 set -eu
+. "$(dirname "$0")/helpers.sh"
+patience=150
 
 new_source() {
   rm -rf live copy
   "$PROGRAM" init live
-  (echo key,name,location,status; seq -f '%.0f,Pump,ICU,ready' 0 99999) | "$PROGRAM" load live -
-}
-
-eventually() {
-  for _ in $(seq 3000); do
-    if "$@"; then return; fi
-    sleep 0.05
-  done
-  return 1
+  pumps 0 99999 | "$PROGRAM" load live -
 }
 
 has_head_moved() { ! cmp -s live/head head; }

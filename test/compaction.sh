@@ -1,6 +1,7 @@
 #!/bin/sh
 # Runs real reports beside a follower that compacts after every round, and then kills such followers.
 set -eu
+. "$(dirname "$0")/helpers.sh"
 
 "$PROGRAM" init live
 "$PROGRAM" churn live --commits 1 --batch 100000 --keys 50000
@@ -17,20 +18,20 @@ follower=$!
 trap 'kill $writer $follower' EXIT
 
 # The file has to say that the copy is ready, with no loss, and no earlier than it last was.
-position=0
+latest=0
 expect_ready() {
   [ "$(wc -l < "$1")" = 1 ]
-  stated=$(sed 's/^ready at position \([0-9]*\),.*/\1/' "$1")
-  [ "$stated" -ge "$position" ]
-  position=$stated
+  grep -q '^ready at position' "$1"
+  position=$(position_in "$1")
+  [ "$position" -ge "$latest" ]
+  latest=$position
 }
 
 expect_reports() {
   "$PROGRAM" status copy > state
   expect_ready state
-  "$PROGRAM" export copy > exported 2> state
-  expect_ready state
-  "$PROGRAM" dump live --at "$position" | cmp - exported
+  expect_exact_copy
+  expect_ready stated
   "$PROGRAM" verify live copy > verified
   sed '$d' verified > state
   expect_ready state

@@ -2,6 +2,7 @@
 # Suspends real commands, by Ctrl-Z and in every other way but `kill -STOP`, and writes to the source
 # meanwhile. The simulated machine can't do this, since it doesn't suspend a process at those signals.
 set -eEu
+. "$(dirname "$0")/helpers.sh"
 trap 'echo "failed at line $LINENO of $scene" >&2' ERR
 trap 'kill -9 $(jobs -p) 2> /dev/null || true' EXIT
 
@@ -14,17 +15,8 @@ start_job() {
   set +m
 }
 
-eventually() {
-  for _ in $(seq 2000); do
-    if "$@"; then return; fi
-    sleep 0.01
-  done
-  return 1
-}
-
 is_suspended() { [[ $(ps -o stat= -p $job) == T* ]]; }
 has_ended() { ! kill -0 $job 2> /dev/null; }
-is_next_in_line() { ! flock -n live true; }
 
 write_at_once() { timeout 20 "$PROGRAM" put live 7 Bed ICU ready > receipt; }
 
@@ -35,19 +27,8 @@ expect_exit() {
   [ $code = "$1" ]
 }
 
-expect_exact_copy() {
-  "$PROGRAM" export copy > exported 2> stated
-  position=$(sed 's/^ready at position \([0-9]*\),.*/\1/' stated)
-  "$PROGRAM" dump live --at "$position" | cmp - exported
-}
-
-write_rows() {
-  echo key,name,location,status > rows.csv
-  seq -f '%.0f,Pump,ICU,ready' "$1" >> rows.csv
-}
-
 at_any_moment() {
-  write_rows 2000
+  pumps 1 2000 > rows.csv
   "$PROGRAM" init live
   "$PROGRAM" load live rows.csv
   start_job capture live copy --min-chunk 1 --max-chunk 1 --follow 1s
@@ -76,7 +57,7 @@ press_until_suspended() { is_suspended || { kill -$signal $job && false; }; }
 # Starts a command on a source with one entry, while this script holds the log as a writer would.
 start_behind_a_writer() {
   rm -rf live copy
-  write_rows 2
+  pumps 1 2 > rows.csv
   "$PROGRAM" init live
   write_at_once
   "$PROGRAM" capture live copy --chunks 0 > /dev/null

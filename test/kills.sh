@@ -2,6 +2,7 @@
 # Kills real captures while two real writers keep the source busy. Then it compares the copy with
 # the log as awk replays it, which shares no code with the program.
 set -eu
+. "$(dirname "$0")/helpers.sh"
 
 "$PROGRAM" init live
 "$PROGRAM" churn live --commits 1 --batch 8000 --keys 4000
@@ -22,9 +23,8 @@ capture_and_kill() {
   [ "$code" = 137 ]
 }
 
-expect_exact_copy() {
-  "$PROGRAM" export copy > exported 2> stated
-  position=$(sed 's/^ready at position \([0-9]*\),.*/\1/' stated)
+expect_copy_as_replayed() {
+  export_ready_copy
   "$PROGRAM" log live | awk -F, -v position="$position" '
     NR > 1 && $1 <= position + 0 && $2 == "put" { rows[$3] = $3 "," $4 "," $5 "," $6 }
     NR > 1 && $1 <= position + 0 && $2 == "delete" { delete rows[$3] }
@@ -40,12 +40,12 @@ for delay in 0.01 0.03 0.07 0.1 0.13 0.17 0.2 0.25 0.3; do
   "$PROGRAM" verify live copy > /dev/null
 done
 "$PROGRAM" capture live copy --row-time 500us >> chunks
-expect_exact_copy
+expect_copy_as_replayed
 cksum copy/segments/*.seg > sealed
 
 for delay in 0.02 0.1 0.2; do capture_and_kill recopy live copy 1000..2500; done
 "$PROGRAM" capture live copy >> chunks
-expect_exact_copy
+expect_copy_as_replayed
 
 # Some rows really did collide, and no sealed segment has changed since.
 grep -q ' read, [1-9][0-9]* collided' chunks

@@ -5,31 +5,16 @@ if [ "${1-}" != inside ]; then
   exec script -qec "bash '$0' inside" /dev/null < /dev/null
 fi
 
+. "$(dirname "$0")/helpers.sh"
 trap 'echo "failed at line $LINENO"' ERR
 trap 'kill -9 $(jobs -p) 2> /dev/null || true' EXIT
 set -m
 
-eventually() {
-  for _ in $(seq 2000); do
-    if "$@"; then return; fi
-    sleep 0.01
-  done
-  return 1
-}
-
 is_suspended() { [[ $(ps -o stat= -p $!) == T* ]]; }
-is_out_of_line() { flock -n live true; }
-is_next_in_line() { ! is_out_of_line; }
-
-expect_exact_copy() {
-  grep -q ^ready out
-  "$PROGRAM" export copy > exported 2> stated
-  position=$(sed 's/^ready at position \([0-9]*\),.*/\1/' stated)
-  "$PROGRAM" dump live --at "$position" | cmp - exported
-}
+is_out_of_line() { ! is_next_in_line; }
 
 "$PROGRAM" init live
-(echo key,name,location,status; seq -f '%.0f,Pump,ICU,ready' 1000) | "$PROGRAM" load live -
+pumps 1 1000 | "$PROGRAM" load live -
 
 for _ in $(seq 10); do
   rm -rf copy out
@@ -38,6 +23,7 @@ for _ in $(seq 10); do
   eventually is_suspended
   timeout 20 "$PROGRAM" put live 7 Bed ICU ready > /dev/null
   fg
+  grep -q ^ready out
   expect_exact_copy
 done
 
