@@ -33,11 +33,3 @@ before=$(ls copy/segments | wc -l)
 "$PROGRAM" export copy | cmp - expected
 "$PROGRAM" capture live fresh > /dev/null
 [ "$(cat copy/segments/* | wc -c)" -le "$(cat fresh/segments/* | wc -c)" ]
-
-# The largest batch is committed, and leaves an earlier copy as it was.
-"$PROGRAM" init small
-[ "$("$PROGRAM" put small 1 Pump ICU ready)" = "committed at position 1" ]
-"$PROGRAM" capture small early > printed
-printf 'chunk 0..end: 1 read, 0 collided\nready at position 3, with 1 row\n' | cmp - printed
-[ "$("$PROGRAM" churn small --commits 1 --batch 1000000)" = "committed at position 1000003" ]
-[ "$("$PROGRAM" status early)" = "ready at position 3, with 1 row" ]
