@@ -187,6 +187,8 @@ fn Engine.copy_chunk(edit self, wanted: KeyRange) {
     }
   }
 
+  claim before Weave.new(_, _) { last LiveTable.was_read_between returned true }
+
   claim before Weave.finish(_, last_piece) {
     any ChangeLog.append(_, marker) returned end {
       marker == [Entry.high_marker] and end == last_piece.to
