@@ -59,11 +59,7 @@ fn Inventory.apply_each(edit self, entries: [Entry]) {
     @rows.get(key) == row_after((old @rows).get(key), key, entries)
   }
 
-  for entry in entries {
-    invariant @rows.is_valid()
-
-    @apply_one(entry)
-  }
+  for entry in entries { @apply_one(entry) }
 }
 
 // Applies just each key's latest change, in key order. That's about twice as fast for a long run of
