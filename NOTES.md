@@ -54,7 +54,8 @@
 - The line `weave: recovered 2 commits from beyond the source's head` counts markers and empty loads too.
   It goes to standard error, once the commit that goes after them has succeeded.
 - Between the return of an old `head` and the next write or marker, a capture or a follower that has
-  gone past that head fails, and may call the log damaged. It then carries on without a recopy.
+  gone past that head fails, and may call the log damaged. After that write, a new run carries on, and
+  needs no recopy.
 - A source that's been restored to before a copy's position is refused, and needs a new copy, or one
   that's been restored too.
 - A capture fails if a restore takes back what its open chunk read. The next one reads that again.
